@@ -1,0 +1,24 @@
+# Notes
+
+## Open questions about the spec
+- **May a product's two sites overlap?** "Upstream" is read as wholly before: the forward site ends
+  at or before the start of the reverse site. Sites that touch make a product, and sites that
+  overlap don't.
+- **Are all the pairs in one tube?** The spec asks for a primer set's unintended products too, so
+  primers from different pairs make products, marked `cross`. These are flagged for both pairs, but
+  don't count toward "no product" or "more than one", which describe a pair run by itself.
+- **Is "more than one product" per template or per file?** Per file: it's read as one sample, such
+  as a genome's chromosomes. A primer's products with itself count too, as they'd show on a gel.
+- **What are the size window and the expansion limit?** The spec gives no numbers, so they're
+  options: 1 to 5,000 bases inclusive, and 4,096 sequences for each primer.
+
+## Rules that must always hold
+1. Every product that I'm shown has a forward site upstream of a reverse-complement site on the same
+   sequence, and fits my size window. Every such pair of sites is shown, once.
+2. No binding site is missed, even if it overlaps another or is in lower case.
+3. A product's length is its end minus its start.
+4. Taking the reverse complement twice gives back the original sequence.
+5. An ambiguous primer is searched for as every sequence that it stands for, and no other. One that's
+   over the limit is refused, and never searched in part.
+6. A pair with no product or more than one is flagged, and so is a product of a primer with itself.
+   A pair is only called ok if its one product comes from its two primers together.
