@@ -58,3 +58,75 @@ pub fn reverse_complement(codes: [Code]) -> List<Code> {
 pub proof fn reverse_complement_undoes_itself(codes: [Code]) {
   claim reverse_complement(reverse_complement(codes)) == codes
 }
+
+// Whether `bases` is one of the concrete sequences that `codes` stands for.
+spec fn stands_for(codes: [Code], bases: [u8]) -> Bool {
+  bases.size == codes.size and every at in 0..codes.size { codes[at].bases.bytes.has(bases[at]) }
+}
+
+// How many concrete sequences `codes` stands for.
+spec fn degeneracy(codes: [Code]) -> Int {
+  claim result >= 1
+
+  last = codes.last() else return 1
+  degeneracy(codes[..codes.size - 1]) * last.bases.size
+}
+
+// Counts without expanding, so that a long run of Ns is refused at once.
+pub fn expands_within(codes: [Code], limit: Int) -> Bool {
+  claim result == (degeneracy(codes) <= limit)
+
+  var count: Int? = 1
+  for at, code in codes {
+    invariant if count is some(n) {
+      n == degeneracy(codes[..at])
+    } else {
+      degeneracy(codes[..at]) > Int.max_value()
+    }
+
+    count = count?.checked_mul(code.bases.size)
+  }
+
+  count is some(total) and total <= limit
+}
+
+// Returns the concrete sequences that `codes` stands for, in upper case.
+pub fn expand(codes: [Code]) -> List<List<u8>> {
+  claim every bases in result { stands_for(codes, bases) }
+  claim every bases: List<u8> {
+    if stands_for(codes, bases) { result.has(bases) }
+  }
+
+  claim result.size == degeneracy(codes)
+
+  var prefixes: List<List<u8>> = [[]]
+  for at, code in codes {
+    invariant every bases in prefixes { stands_for(codes[..at], bases) }
+    invariant every bases: List<u8> {
+      if stands_for(codes[..at], bases) { prefixes.has(bases) }
+    }
+
+    invariant prefixes.size == degeneracy(codes[..at])
+
+    spec shorter = prefixes
+    prefixes = extend_each(prefixes, code.bases.bytes)
+    prove every bases: List<u8> {
+      if stands_for(codes[..at + 1], bases) { prefixes.has(bases) }
+    } by {
+      prove stands_for(codes[..at], bases[..at])
+      prove shorter.has(bases[..at])
+      prove bases == bases[..at] + [bases[at]]
+    }
+  }
+
+  prefixes
+}
+
+fn extend_each(prefixes: [List<u8>], bases: [u8]) -> List<List<u8>> {
+  claim result.size == prefixes.size * bases.size
+  claim every prefix in prefixes {
+    every base in bases { result.has(prefix + [base]) }
+  }
+
+  prefixes.flat_map(prefix => bases.map(base => prefix + [base]))
+}
