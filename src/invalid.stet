@@ -1,0 +1,40 @@
+// A mistake in one of the input files.
+pub data Invalid { line_number: Int?, problem: Problem }
+
+pub type Problem =
+  | not_text
+  | wrong_field_count
+  | duplicate_pair(name: Text)
+  | not_a_nucleotide(u8)
+  | too_ambiguous(primer: Text, limit: Int)
+  | no_pairs
+
+pub fn Invalid.message(self) -> Text {
+  if @line_number is some(number) {
+    "line {number}: {@problem.message()}"
+  } else {
+    @problem.message()
+  }
+}
+
+fn Problem.message(self) -> Text {
+  match self {
+    :not_text => "a name has to be UTF-8 text with no control characters"
+    :wrong_field_count => "expected a name, a forward primer and a reverse primer"
+    :duplicate_pair(name) => "there's already a pair named {name}"
+    :not_a_nucleotide(byte) => "{describe(byte)} isn't a nucleotide code"
+    :too_ambiguous(primer, limit) => "{primer} stands for more than {limit.with_noun("sequence", "sequences")} (see --max-expansions)"
+    :no_pairs => "there are no primer pairs"
+  }
+}
+
+fn describe(byte: u8) -> Text {
+  if byte is '!'..='~' { "'{Char(byte)}'" } else { "byte 0x{byte.hex(2)}" }
+}
+
+// Names go into the report as they are, so they mustn't be able to break its rows.
+pub fn read_name(bytes: [u8]) -> Text {
+  name = bytes.utf8() else fail Problem.not_text
+  if name.chars.any(char => char.is_unsafe_to_print()) { fail Problem.not_text }
+  name
+}

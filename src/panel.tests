@@ -1,0 +1,33 @@
+import ./helpers { codes }
+
+test "fields are split at spaces, tabs or commas, and comments are skipped" {
+  panel = parse("\u{feff}# name forward reverse\r\n\r\none\tacg  TTR\r\ntwo,GG, CC", 2)
+  expect panel.pairs
+    == [Pair { name: "one", forward: 0, reverse: 1 }, Pair { name: "two", forward: 2, reverse: 3 }]
+  expect panel.primers.map(primer => primer.name) == ["one.F", "one.R", "two.F", "two.R"]
+  expect panel.primers[1].codes == codes("TTR")
+}
+
+test "a sequence that's listed again is the same primer" {
+  panel = parse("one ACG TT\ntwo GG acg\nthree CC CC", 1)
+  expect panel.pairs.map(pair => (pair.forward, pair.reverse)) == [(0, 1), (2, 0), (3, 3)]
+  expect panel.primers.map(primer => primer.pairs) == [[0, 1], [0], [1], [2]]
+}
+
+fn refusal(text: Str) -> Text {
+  _ = parse(text, 8) catch e { return e.message() }
+  "accepted"
+}
+
+expect refusal("# nothing\n") == "there are no primer pairs"
+expect refusal("\none ACG") == "line 2: expected a name, a forward primer and a reverse primer"
+expect refusal("one A C G") == "line 1: expected a name, a forward primer and a reverse primer"
+expect refusal("one,,ACG") == "line 1: expected a name, a forward primer and a reverse primer"
+expect refusal("one A C\none G T") == "line 2: there's already a pair named one"
+expect refusal("one AIG C") == "line 1: 'I' isn't a nucleotide code"
+expect refusal("one A Cé") == "line 1: byte 0xc3 isn't a nucleotide code"
+expect refusal("o\u{1b}ne A C") == "line 1: a name has to be UTF-8 text with no control characters"
+expect refusal("one NR NY") == "accepted"
+
+expect refusal("one A BB")
+  == "line 1: one.R stands for more than 8 sequences (see --max-expansions)"
