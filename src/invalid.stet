@@ -8,6 +8,10 @@ pub type Problem =
   | not_a_nucleotide(u8)
   | too_ambiguous(primer: Text, limit: Int)
   | no_pairs
+  | missing_header
+  | unnamed_sequence
+  | lone_carriage_return
+  | no_sequences
 
 pub fn Invalid.message(self) -> Text {
   if @line_number is some(number) {
@@ -25,6 +29,10 @@ fn Problem.message(self) -> Text {
     :not_a_nucleotide(byte) => "{describe(byte)} isn't a nucleotide code"
     :too_ambiguous(primer, limit) => "{primer} stands for more than {limit.with_noun("sequence", "sequences")} (see --max-expansions)"
     :no_pairs => "there are no primer pairs"
+    :missing_header => "expected a FASTA header, which starts with '>'"
+    :unnamed_sequence => "the header has no name"
+    :lone_carriage_return => "lines have to end with LF or CR LF, not with CR alone"
+    :no_sequences => "there are no sequences"
   }
 }
 

@@ -1,0 +1,54 @@
+// Reads FASTA a line at a time, so that only one sequence is ever in memory.
+import ./invalid { Invalid, Problem }
+
+// `bases` keeps the file's letter case, and has T for U.
+pub data Template { name: Text, bases: List<u8> = [] }
+
+pub type Parser { line_number: Int = 0, current: Template? = none }
+
+pub fn Parser.new() -> Parser { Parser {} }
+
+// Returns the previous template if this line starts another.
+pub fn Parser.add_line(edit self, line: [u8]) -> Template? {
+  @line_number += 1
+  @read(line.trim()) catch problem { fail Invalid { line_number: @line_number, problem } }
+}
+
+// Returns the last template.
+pub fn Parser.finish(take self) -> Template {
+  take @current else fail Invalid { line_number: none, problem: :no_sequences }
+}
+
+fn Parser.read(edit self, line: [u8]) -> Template? {
+  if line.is_empty() or line.starts_with(";") { return none }
+  if line.strip_prefix(">") is some(header) {
+    return replace(edit @current, Template { name: name_in(header) })
+  }
+
+  edit template = @current else fail Problem.missing_header
+  add_bases(edit template.bases, line)
+  none
+}
+
+fn name_in(header: [u8]) -> Text {
+  // Such a file would otherwise pass for one long header, and seem to make no products.
+  if header.has('\r') { fail Problem.lone_carriage_return }
+  invalid.read_name(header.words().first() else fail Problem.unnamed_sequence)
+}
+
+// The letters that are kept as they are. X is how some programs mask repeats.
+const kept = ascii_set("ACGTRYSWKMBDHVNXacgtryswkmbdhvnx")
+
+fn add_bases(edit bases: List<u8>, line: [u8]) {
+  plain_end = line.skip(0, kept)
+  bases.extend(line[..plain_end])
+  for byte in line[plain_end..] {
+    match byte {
+      ' ' | '\t' => {}
+      'U' => bases.push('T')
+      'u' => bases.push('t')
+      _ if kept.has(byte) => bases.push(byte)
+      else => fail Problem.not_a_nucleotide(byte)
+    }
+  }
+}
