@@ -1,0 +1,49 @@
+// Pairs up a template's binding sites into products.
+import ./sites { Site, Sites }
+
+// The sizes that are reported, including both ends.
+pub data Window { min: Size, max: Size } where min <= max
+
+// `left` and `right` are the indexes of the primers at its two ends.
+pub data Product { start: Size, end: Size, left: Int, right: Int } where start < end
+
+pub fn Product.length(self) -> Int {
+  claim result == @end - @start, result > 0
+
+  @end - @start
+}
+
+spec fn makes_product(forward: Site, reverse: Site, window: Window) -> Bool {
+  forward.end <= reverse.start and window.min <= reverse.end - forward.start <= window.max
+}
+
+// Returns the products that begin at one forward site. A repetitive template can have far more
+// products than sites, so they're never all collected.
+pub fn starting_at(forward: Site, sites: Sites, window: Window) -> List<Product> {
+  // There's one product for each reverse site that qualifies, and no other.
+  claim result
+    == sites.reverse
+      .filter(reverse => makes_product(forward, reverse, window))
+      .map(reverse => Product {
+        start: forward.start,
+        end: reverse.end,
+        left: forward.primer,
+        right: reverse.primer,
+      })
+
+  // No product is outside the window, or too short to hold its first primer and then another.
+  claim every product in result {
+    window.min <= product.length() <= window.max and product.end > forward.end
+  }
+
+  first = sites.reverse.partition_point(reverse => reverse.end - forward.start < window.min)
+  last = sites.reverse.partition_point(reverse => reverse.end - forward.start <= window.max)
+  sites.reverse[first..last]
+    .filter(reverse => forward.end <= reverse.start)
+    .map(reverse => Product {
+      start: forward.start,
+      end: reverse.end,
+      left: forward.primer,
+      right: reverse.primer,
+    })
+}
