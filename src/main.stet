@@ -9,6 +9,7 @@ import ./panel { Panel }
 import ./products { Window }
 import ./report
 import ./sites { Finder }
+import ./verdicts { Tally }
 
 // Predicts the PCR products that a set of primer pairs makes on the sequences in a FASTA file.
 data Options {
@@ -33,6 +34,10 @@ fn read_panel(file: cli.File, max_expansions: Int) -> Panel {
   }
 }
 
+fn open_templates(file: cli.FileOrDash) -> io.Reader {
+  io.reader_or_stdin(file.path()) catch e { fail Failure.read_failed("{e}") }
+}
+
 fn each_template(take reader: io.Reader, handle: fn(Template) fails Failure) {
   name = reader.name
   var parser = fasta.Parser.new()
@@ -55,27 +60,27 @@ fn run(options: Options) {
   finder = Finder.compile(tube.primers)
     else fail Failure.bad_input("the primers stand for too many sequences to search for at once")
   window = Window { min: options.min_size, max: options.max_size }
+  var tally = Tally(tube)
 
   io.with_stdout(print => {
-    reader = io.reader_or_stdin(options.templates.path()) catch e {
-      fail Failure.read_failed("{e}")
-    }
-
+    reader = open_templates(options.templates)
     print(report.product_header)
     each_template(reader, template => {
       found = finder.find(template.bases)
       for site in found.forward {
         for product in products.starting_at(site, found, window) {
           source = kinds.source_of(product, tube)
-          print(report.product_row(template.name, product, source, tube)) catch e {
-            fail lost_output(e)
-          }
+          tally.add(product, source, tube)
+          row = report.product_row(template.name, product, source, tube)
+          print(row) catch e { fail lost_output(e) }
         }
       }
     })
   }) catch io.Error(e) {
     fail lost_output(e)
   }
+
+  io.print_error(report.pair_table(tally, tube).trim_end())
 }
 
 // Prints the message on standard error, with any control characters escaped, and returns the code.

@@ -53,6 +53,43 @@ test "a primer that two pairs share makes each product once" with scenarios {
   })
 }
 
+// Returns the rows of the pair table, with one space between cells.
+fn verdicts_on(templates: Str) -> List<Text> {
+  result = run_command("primers -", input: templates)
+  expect result.exit_code == 0
+  result.stderr.lines()[1..].map(line => line.words().list().join(" "))
+}
+
+test "a pair is flagged for no product or several, over the whole file" with scenarios {
+  with_primers("p AACG CAGA", () => {
+    expect verdicts_on(">t\nAACG") == ["p 0 0 0 no-product"]
+    expect verdicts_on(">t\nAACGTCTG\n>u\nCCCC") == ["p 1 0 0 ok"]
+    expect verdicts_on(">t\nAACGTCTG\n>u\nAACGTCTG") == ["p 2 0 0 multiple-products"]
+  })
+}
+
+test "an unintended product is never ok, even if it's the only one" with scenarios {
+  with_primers("p AACG CAGA\nq ATTA TATC", () => {
+    expect verdicts_on(">t\nAACGccCGTT") == ["p 1 1 0 self-priming", "q 0 0 0 no-product"]
+    expect verdicts_on(">t\nAACGccTCTGccGATA")
+      == ["p 1 0 1 cross-priming", "q 0 0 1 no-product,cross-priming"]
+  })
+}
+
+test "pairs that share a primer aren't flagged for each other's products" with scenarios {
+  with_primers("p AACG CAGA\nq AACG TATC", () => {
+    expect verdicts_on(">t\nAACGccTCTGccGATA") == ["p 1 0 0 ok", "q 1 0 0 ok"]
+  })
+}
+
+test "no verdict is given on a file that can't be read to its end" with scenarios {
+  with_primers("p AACG CAGA", () => {
+    result = run_command("primers -", input: ">t\nAACGTCTG\n>u\nAC?")
+    expect result.exit_code == 1
+    expect result.stderr == "amplicons: standard input: line 4: '?' isn't a nucleotide code\n"
+  })
+}
+
 fn refusal(arguments: Str, input: Str = "") -> (Int, Text) {
   result = run_command(arguments, input: input)
   (result.exit_code, result.stderr.lines()[0])

@@ -1,7 +1,9 @@
 // The text that the command prints.
+import unicode
 import ./kinds { Source }
 import ./panel { Panel }
 import ./products { Product }
+import ./verdicts { Tally }
 
 pub const product_header = "template\tstart\tend\tlength\tkind\tpair\tleft\tright\n"
 
@@ -12,4 +14,16 @@ pub fn product_row(template: Str, product: Product, source: Source, panel: Panel
   right = panel.primers[product.right].name
   place = "{template}\t{product.start}\t{product.end}\t{product.length()}"
   "{place}\t{source.kind.label}\t{pairs}\t{left}\t{right}\n"
+}
+
+pub fn pair_table(tally: Tally, panel: Panel) -> Text {
+  var rows: List<List<Text>> = [["pair", "products", "self", "cross", "flags"]]
+  for index, counts in tally.by_pair {
+    labels = counts.flags().map(flag => flag.label)
+    flags = if labels.is_empty() { "ok" } else { labels.join(",") }
+    name = panel.pairs[index].name
+    rows.push([name, "{counts.own()}", "{counts.self_primed}", "{counts.cross}", flags])
+  }
+
+  unicode.format_table(rows, [:left, :right, :right, :right])
 }

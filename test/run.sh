@@ -24,6 +24,7 @@ printf 'template\tstart\tend\tlength\tkind\tpair\tleft\tright\n' > expected
 printf 't\t2\t14\t12\tpair\tp\tp.F\tp.R\n' >> expected
 expect_exit 0 "$PROGRAM" primers t.fa
 diff expected out
+printf 'pair  products  self  cross  flags\np            1     0      0  ok\n' | diff - err
 
 cat t.fa | expect_exit 0 "$PROGRAM" primers -
 diff expected out
