@@ -121,3 +121,27 @@ test "a reader that goes away ends the tool with 141" with scenarios {
     expect process.wait_for_exit(1m) == 141
   })
 }
+
+// Changes one byte of a valid input, or cuts the input off there.
+fn damaged(text: Str, position: u8, new_byte: u8?) -> List<u8> {
+  var bytes = copy text.bytes
+  at = Int(position) % bytes.size
+  if new_byte is some(byte) { bytes[at] = byte } else { bytes.truncate(at) }
+  bytes
+}
+
+test "damaged input gives whole rows or a message" (in_primers: Bool, position: u8, new_byte: u8?)
+    with scenarios {
+  primers = "# set\np AACG,CNGA\r\n"
+  templates = ">t one\nccAACG\r\n;c\nuCTGcc\n>u\nA"
+  with_primers(primers, () => {
+    if in_primers {
+      scenarios.write_file("primers", damaged(primers, position, new_byte))
+    }
+
+    input = if in_primers { copy templates.bytes } else { damaged(templates, position, new_byte) }
+    result = run_command("primers -", input: input)
+    expect result.exit_code == if result.stderr.starts_with("amplicons: ") { 1 } else { 0 }
+    expect result.stdout.lines().all(line => line.split('\t').count() == 8)
+  })
+}
