@@ -22,3 +22,18 @@
    over the limit is refused, and never searched in part.
 6. A pair with no product or more than one is flagged, and so is a product of a primer with itself.
    A pair is only called ok if its one product comes from its two primers together.
+
+## Other rules
+- Templates are linear, so no product crosses a plasmid's origin.
+- An ambiguity code or an X in a template takes up a position, but matches nothing, not even a
+  primer's N.
+- U is read as T, in primers and templates. Inosine (I) is refused: write N for it.
+- Any other character in a sequence, such as an alignment's `-`, is an error. Spaces, tabs, blank
+  lines and lines that start with `;` are skipped. Lines end with LF or CR LF.
+- A template's name is the first word of its header. Templates may be empty or have the same name.
+- Two pairs can't have the same name. A file with no pairs or no sequences is an error.
+- A primer sequence that's listed more than once is one primer, named after its first listing. Each
+  of its products has one row, whose `pair` column lists every pair that makes it.
+- Two different primers that bind the same site make separate products.
+- Products are in the order of their templates, and then of their starts.
+- If the FASTA file has a mistake, the rows for earlier templates stay printed, but no verdicts are.

@@ -1,0 +1,6 @@
+>clone1 a cloning site between the M13 sites
+cgacgttGTAAAACGACGGCCAGTgaattcgagctcggtacccggggatcctctagagtc
+gacctgcaggcatgcaagcttggcgtaatcatgGTCATAGCTGTTTCCTGtgtgaa
+>clone2 an insert between opposed T7 promoters
+cgTAATACGACTCACTATAggggaattgtgagcggataacaattccGCTGAGCAATAACT
+AGCataaccccTATAGTGAGTCGTATTAtt
