@@ -56,6 +56,9 @@ fn each_template(take reader: io.Reader, handle: fn(Template) fails Failure) {
 fn lost_output(error: io.Error) -> Failure { :write_failed("the output is incomplete: {error}") }
 
 fn run(options: Options) {
+  // A run doesn't succeed unless its verdicts were written.
+  claim if succeeds { Stderr.write returned :done }
+
   tube = read_panel(options.primers, options.max_expansions)
   finder = Finder.compile(tube.primers)
     else fail Failure.bad_input("the primers stand for too many sequences to search for at once")
@@ -80,7 +83,14 @@ fn run(options: Options) {
     fail lost_output(e)
   }
 
-  io.print_error(report.pair_table(tally, tube).trim_end())
+  print_verdicts(report.pair_table(tally, tube))
+}
+
+// The verdicts are output too, and `io.print_error` wouldn't say if they were lost.
+fn print_verdicts(text: Str) {
+  if Stderr.write(text) is :failed(reason) {
+    fail lost_output(io.Error { path: "standard error", reason })
+  }
 }
 
 // Prints the message on standard error, with any control characters escaped, and returns the code.

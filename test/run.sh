@@ -35,6 +35,9 @@ expect_text err 'no such file or folder'
 if [ -w /dev/full ]; then
   expect_exit 3 sh -c '"$PROGRAM" primers t.fa > /dev/full'
   expect_text err 'the output is incomplete'
+
+  expect_exit 3 sh -c '"$PROGRAM" primers t.fa 2> /dev/full'
+  diff expected out
 fi
 
 expect_exit 0 "$PROGRAM" --help
