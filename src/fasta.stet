@@ -8,10 +8,14 @@ pub type Parser { line_number: Int = 0, current: Template? = none }
 
 pub fn Parser.new() -> Parser { Parser {} }
 
-// Returns the previous template if this line starts another.
-pub fn Parser.add_line(edit self, line: [u8]) -> Template? {
+// If this line starts a template, passes the previous one to `handle`.
+pub fn Parser.add_line<E>(edit self, line: [u8], handle: fn(Template) fails E) {
   @line_number += 1
-  @read(line.trim()) catch problem { fail Invalid { line_number: @line_number, problem } }
+  text = line.trim()
+
+  // This comes first, so that a mistake in a header doesn't lose the whole template above it.
+  if text.starts_with(">") and @current.take() is some(template) { handle(template) }
+  @read(text) catch problem { fail Invalid { line_number: @line_number, problem } }
 }
 
 // Returns the last template.
@@ -19,15 +23,15 @@ pub fn Parser.finish(take self) -> Template {
   take @current else fail Invalid { line_number: none, problem: :no_sequences }
 }
 
-fn Parser.read(edit self, line: [u8]) -> Template? {
-  if line.is_empty() or line.starts_with(";") { return none }
+fn Parser.read(edit self, line: [u8]) {
+  if line.is_empty() or line.starts_with(";") { return }
   if line.strip_prefix(">") is some(header) {
-    return replace(edit @current, Template { name: name_in(header) })
+    @current = Template { name: name_in(header) }
+    return
   }
 
   edit template = @current else fail Problem.missing_header
   add_bases(edit template.bases, line)
-  none
 }
 
 fn name_in(header: [u8]) -> Text {

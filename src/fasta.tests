@@ -2,10 +2,7 @@
 fn parsed(text: Str) -> Text {
   var parser = Parser.new(), templates = List<Template>()
   {
-    for line in text.lines() {
-      if parser.add_line(line) is some(template) { templates.push(template) }
-    }
-
+    for line in text.lines() { parser.add_line(line, template => templates.push(template)) }
     templates.push(parser.finish())
   } catch e {
     return e.message()

@@ -42,7 +42,7 @@ fn each_template(take reader: io.Reader, handle: fn(Template) fails Failure) {
   name = reader.name
   var parser = fasta.Parser.new()
   {
-    reader.each_line(line => if parser.add_line(line) is some(template) { handle(template) })
+    reader.each_line(line => parser.add_line(line, handle))
     handle(parser.finish())
   } catch e {
     fail match e {

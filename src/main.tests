@@ -90,6 +90,15 @@ test "no verdict is given on a file that can't be read to its end" with scenario
   })
 }
 
+test "a mistake in a header or a sequence keeps the rows of the templates above it" with scenarios {
+  mistake = each(">\nA", ">u\rA\rA", ">u\u{1b}", ">u\nAACGTCTG?")
+  with_primers("p AACG CAGA", () => {
+    result = run_command("primers -", input: ">t\nAACGTCTG\n{mistake}")
+    expect result.exit_code == 1
+    expect result.stdout.lines()[1..] == ["t\t0\t8\t8\tpair\tp\tp.F\tp.R"]
+  })
+}
+
 fn refusal(arguments: Str, input: Str = "") -> (Int, Text) {
   result = run_command(arguments, input: input)
   (result.exit_code, result.stderr.lines()[0])
