@@ -12,9 +12,8 @@ const code_bases: List<Text> = [
 data Pair { name: Text, forward: Text, reverse: Text }
 data Product { template: Int, start: Int, end: Int, left: Text, right: Text }
 
-fn allows(code: u8, base: u8) -> Bool {
-  code_bases[code_letters.find(code) else panic("not a code")].bytes.has(base)
-}
+fn bases_of(code: u8) -> Text { code_bases[code_letters.find(code) else panic("not a code")] }
+fn allows(code: u8, base: u8) -> Bool { bases_of(code).bytes.has(base) }
 
 // Whether the primer reads along `bases` from `at`.
 fn reads_at(primer: Str, bases: [u8], at: Int) -> Bool {
@@ -26,8 +25,9 @@ fn reads_at(primer: Str, bases: [u8], at: Int) -> Bool {
   true
 }
 
+// Any other letter stays as it is, since it matches nothing on either strand.
 fn other_strand(bases: [u8]) -> List<u8> {
-  bases.reversed().map(base => "TGCAN".bytes["ACGTN".find(base) else panic("not a base")])
+  bases.reversed().map(base => if "ACGT".find(base) is some(at) { "TGCA".bytes[at] } else { base })
 }
 
 // Tries every span with every two primers. The right primer has to read along the other strand.
@@ -35,7 +35,7 @@ fn model_products(pairs: [Pair], templates: [Text], min: Int, max: Int) -> List<
   primers = Set.of(pairs.map(pair => pair.forward) + pairs.map(pair => pair.reverse))
   var found = List<Product>()
   for template, text in templates {
-    top = text.bytes.upper_ascii()
+    top = text.bytes.upper_ascii().replace("U", "T")
     bottom = other_strand(top)
     for start in 0..top.size {
       for left in primers {
@@ -91,13 +91,8 @@ fn draw(edit rng: random.Rng, letters: Str, size: Int) -> Text {
   List.filled_by(size, _ => letters[rng.below(letters.size)]).utf8_lossy()
 }
 
-// Primers this short bind often, and drawing them from a pool makes pairs share them.
-fn draw_pairs(edit rng: random.Rng) -> List<Pair> {
-  pool = List.filled_by(5, _ => {
-    size = 1 + rng.below(4)
-    draw(edit rng, "ACGTACGT{code_letters}", size)
-  })
-
+// Drawing the primers from a pool makes pairs share them.
+fn draw_pairs(edit rng: random.Rng, pool: [Text]) -> List<Pair> {
   List.filled_by(1 + rng.below(3), index => Pair {
     name: "p{index}",
     forward: pool[rng.below(pool.size)],
@@ -105,25 +100,45 @@ fn draw_pairs(edit rng: random.Rng) -> List<Pair> {
   })
 }
 
-test "the products and the verdicts match the model's" (seed: u64) with scenarios {
-  var rng = random.new(seed)
-  pairs = draw_pairs(edit rng)
-  templates = List.filled_by(1 + rng.below(3), _ => {
-    size = rng.below(30)
-    draw(edit rng, "ACGTACGTacgtacgtN", size)
-  })
+// Writes some of the letters in lower case, and some of the Ts as U.
+fn respelled(edit rng: random.Rng, letters: Str) -> Text {
+  letters.bytes
+    .map(letter => {
+      base: u8 = if letter == 'T' and rng.below(4) == 0 { 'U' } else { letter }
+      if rng.below(2) == 0 { base.lower_ascii() } else { base }
+    })
+    .utf8_lossy()
+}
 
-  min = rng.below(12)
-  max = min + rng.below(20)
-  width = 1 + rng.below(20)
-
-  primers = pairs.map(pair => "{pair.name} {pair.forward} {pair.reverse.lower_ascii()}\n").join("")
-  var fasta = ""
-  for index, template in templates {
-    fasta.add(">t{index}\n")
-    for line in template.bytes.chunks(width) { fasta.add("{line.utf8_lossy()}\n") }
+fn primer_file(edit rng: random.Rng, pairs: [Pair]) -> Text {
+  var text = ""
+  for pair in pairs {
+    text.add(
+      "{pair.name} {respelled(edit rng, pair.forward)} {respelled(edit rng, pair.reverse)}\n"
+    )
   }
 
+  text
+}
+
+const line_breaks: List<Text> = ["\n", "\n", "\r\n", " \n\n", "\n;ACGT\n", " ", "\t"]
+
+fn fasta_file(edit rng: random.Rng, templates: [Text]) -> Text {
+  width = 1 + rng.below(20)
+  var text = ""
+  for index, template in templates {
+    text.add("\n>t{index}\n")
+    for line in template.bytes.chunks(width) {
+      text.add(line.utf8_lossy() + line_breaks[rng.below(line_breaks.size)])
+    }
+  }
+
+  text
+}
+
+fn expect_agreement(edit rng: random.Rng, pairs: [Pair], templates: [Text], min: Int, max: Int) {
+  primers = primer_file(edit rng, pairs)
+  fasta = fasta_file(edit rng, templates)
   products = model_products(pairs, templates, min, max)
   scenarios.run(main.main, autostart: false, files: [("primers", primers)], () => {
     result = run_command("primers - --min-size {min} --max-size {max}", input: fasta)
@@ -135,5 +150,100 @@ test "the products and the verdicts match the model's" (seed: u64) with scenario
       == products.map(product => "t{product.template}\t{product.start}")
     expect result.stderr.lines()[1..].map(line => line.words().list().join(" "))
       == pairs.map(pair => model_verdict(pair, pairs, products))
+  })
+}
+
+// Primers this short bind often, so their sites overlap and nest.
+fn draw_short_pairs(edit rng: random.Rng) -> List<Pair> {
+  pool = List.filled_by(5, _ => {
+    size = 1 + rng.below(4)
+    draw(edit rng, "ACGTACGT{code_letters}", size)
+  })
+
+  draw_pairs(edit rng, pool)
+}
+
+const template_letters = "{"ACGT".repeat(16)}{code_letters}X"
+
+test "short primers' products and verdicts match the model's" (seed: u64) with scenarios {
+  var rng = random.new(seed)
+  pairs = draw_short_pairs(edit rng)
+  templates = List.filled_by(1 + rng.below(3), _ => {
+    size = rng.below(30)
+    letters = draw(edit rng, template_letters, size)
+    respelled(edit rng, letters)
+  })
+
+  min = rng.below(12)
+  max = min + rng.below(20)
+  expect_agreement(edit rng, pairs, templates, min, max)
+}
+
+fn with_letter_changed(edit rng: random.Rng, text: Str, letters: Str) -> Text {
+  at = rng.below(text.size)
+  text[..at] + draw(edit rng, letters, 1) + text[at + 1..]
+}
+
+// Has 5 to 70 bases, of which up to two are ambiguous.
+fn draw_long_primer(edit rng: random.Rng) -> Text {
+  size = 5 + rng.below(66)
+  var primer = draw(edit rng, "ACGT", size)
+  for _ in 0..2 { primer = with_letter_changed(edit rng, primer, code_letters) }
+  primer
+}
+
+// A long primer never binds by chance, so this makes a site on either strand, or a near miss.
+fn draw_site(edit rng: random.Rng, primer: Str) -> Text {
+  var site = primer.bytes.map(code => draw(edit rng, bases_of(code), 1)).join("")
+  if rng.below(4) == 0 {
+    site = with_letter_changed(edit rng, site, "{code_letters}X")
+  }
+
+  if rng.below(2) == 0 { site } else { other_strand(site).utf8_lossy() }
+}
+
+test "long primers' products and verdicts match the model's" (seed: u64) with scenarios {
+  var rng = random.new(seed)
+  pool = List.filled_by(3, _ => draw_long_primer(edit rng))
+  pairs = draw_pairs(edit rng, pool)
+  templates = List.filled_by(1 + rng.below(2), _ => {
+    var letters = ""
+    for _ in 0..rng.below(7) {
+      primer = pool[rng.below(pool.size)]
+      gap = rng.below(4)
+      letters.add(draw_site(edit rng, primer) + draw(edit rng, template_letters, gap))
+    }
+
+    respelled(edit rng, letters)
+  })
+
+  min = rng.below(80)
+  max = min + rng.below(300)
+  expect_agreement(edit rng, pairs, templates, min, max)
+}
+
+fn expansion_count(primer: Str) -> Int {
+  var count = 1
+  for code in primer.bytes { count *= bases_of(code).size }
+  count
+}
+
+test "a run is refused just when a primer is over the limit" (seed: u64) with scenarios {
+  var rng = random.new(seed)
+  pairs = draw_short_pairs(edit rng)
+  counts = pairs.map(pair => max(expansion_count(pair.forward), expansion_count(pair.reverse)))
+  limit = max(1, counts[rng.below(counts.size)] - rng.below(2))
+  primers = primer_file(edit rng, pairs)
+  scenarios.run(main.main, autostart: false, files: [("primers", primers)], () => {
+    result = run_command("primers - --max-expansions {limit}", input: ">t\nACGT")
+    if counts.find_where(count => count > limit) is some(index) {
+      name = if expansion_count(pairs[index].forward) > limit { "F" } else { "R" }
+      expect result.exit_code == 1 and result.stdout == ""
+      expect result.stderr.contains(
+        "line {index + 1}: p{index}.{name} stands for more than {limit} "
+      )
+    } else {
+      expect result.exit_code == 0
+    }
   })
 }
