@@ -51,6 +51,7 @@ pub fn Code.complement(self) -> Code {
 pub fn reverse_complement(codes: [Code]) -> List<Code> {
   claim result.size == codes.size
   claim every at in 0..codes.size { result[at] == codes[codes.size - 1 - at].complement() }
+  claim degeneracy(result) == degeneracy(codes) by { strands_are_equally_ambiguous(codes, result) }
 
   codes.reversed().map(code => code.complement())
 }
@@ -65,11 +66,29 @@ spec fn stands_for(codes: [Code], bases: [u8]) -> Bool {
 }
 
 // How many concrete sequences `codes` stands for.
-spec fn degeneracy(codes: [Code]) -> Int {
+pub spec fn degeneracy(codes: [Code]) -> Int {
   claim result >= 1
 
   last = codes.last() else return 1
   degeneracy(codes[..codes.size - 1]) * last.bases.size
+}
+
+proof fn degeneracy_from_the_front(codes: [Code]) {
+  require codes.size > 0
+  claim degeneracy(codes) == codes[0].bases.size * degeneracy(codes[1..])
+
+  if codes.size > 1 { degeneracy_from_the_front(codes[..codes.size - 1]) }
+}
+
+proof fn strands_are_equally_ambiguous(codes: [Code], opposite: [Code]) {
+  require opposite.size == codes.size
+  require every at in 0..codes.size { opposite[at] == codes[codes.size - 1 - at].complement() }
+  claim degeneracy(opposite) == degeneracy(codes)
+
+  if codes.size > 0 {
+    degeneracy_from_the_front(opposite)
+    strands_are_equally_ambiguous(codes[..codes.size - 1], opposite[1..])
+  }
 }
 
 // Counts without expanding, so that a long run of Ns is refused at once.

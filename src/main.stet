@@ -2,6 +2,7 @@
 import cli
 import io
 import system
+import ./dna
 import ./fasta { Template }
 import ./invalid { Invalid }
 import ./kinds
@@ -59,8 +60,11 @@ fn run(options: Options) {
   // A run doesn't succeed unless its verdicts were written.
   claim if succeeds { Stderr.write returned :done }
 
+  // Nothing that's over the user's limit is ever expanded.
+  claim before dna.expand(codes) { dna.degeneracy(codes) <= options.max_expansions }
+
   tube = read_panel(options.primers, options.max_expansions)
-  finder = Finder.compile(tube.primers)
+  finder = Finder.compile(tube)
     else fail Failure.bad_input("the primers stand for too many sequences to search for at once")
   window = Window { min: options.min_size, max: options.max_size }
   var tally = Tally(tube)

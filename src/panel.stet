@@ -13,11 +13,16 @@ pub data Primer {
 // `forward` and `reverse` are indexes of primers.
 pub data Pair { name: Text, forward: Int, reverse: Int }
 
-pub type Panel { pub readonly primers: List<Primer> = [], pub readonly pairs: List<Pair> = [] }
+pub type Panel {
+  pub readonly max_expansions: Int,
+  pub readonly primers: List<Primer> = [],
+  pub readonly pairs: List<Pair> = [],
+}
+  // No primer is over the expansion limit.
+  claim every primer in @primers { dna.degeneracy(primer.codes) <= @max_expansions }
 
 type Builder {
-  max_expansions: Int,
-  panel: Panel = Panel {},
+  panel: Panel,
   pair_names: Set<Text> = Set(),
   primer_indexes: Map<List<Code>, Int> = Map(),
 }
@@ -25,7 +30,9 @@ type Builder {
 const separators = ascii_set(" \t,")
 
 pub fn parse(text: Str, max_expansions: Int) -> Panel {
-  var builder = Builder { max_expansions }
+  claim if succeeds { result.max_expansions == max_expansions }
+
+  var builder = Builder { panel: Panel { max_expansions } }
   for index, line in text.lines() {
     builder.add_line(line) catch problem { fail Invalid { line_number: index + 1, problem } }
   }
@@ -42,21 +49,39 @@ fn Builder.add_line(edit self, line: Str) {
   name = invalid.read_name(name_field)
   if @pair_names.has(name) { fail Problem.duplicate_pair(name) }
 
-  forward = @add_primer("{name}.F", forward_field)
-  reverse = @add_primer("{name}.R", reverse_field)
+  forward = read_primer("{name}.F", forward_field, @panel.max_expansions)
+  reverse = read_primer("{name}.R", reverse_field, @panel.max_expansions)
+  pair = Pair { name, forward: @add_primer(forward), reverse: @add_primer(reverse) }
   @pair_names.add(name)
-  @panel.pairs.push(Pair { name, forward, reverse })
+  @panel.pairs.push(pair)
+}
+
+spec fn spells(letters: [u8], codes: [Code]) -> Bool {
+  codes.size == letters.size
+    and every at, letter in letters { Code.from_letter(letter) == codes[at] }
+}
+
+fn read_primer(name: Str, letters: [u8], limit: Int) -> Primer {
+  // A primer is read whole, and is refused only for a wrong letter or for being over the limit.
+  claim if succeeds {
+    spells(letters, result.codes) and dna.degeneracy(result.codes) <= limit
+  }
+
+  claim every codes: List<Code> {
+    if spells(letters, codes) { fails == (dna.degeneracy(codes) > limit) }
+  }
+
+  codes = letters.map(letter => Code.from_letter(letter) else fail Problem.not_a_nucleotide(letter))
+  if not dna.expands_within(codes, limit) { fail Problem.too_ambiguous(name, limit) }
+  Primer { name, codes, pairs: [] }
 }
 
 // Adds a primer of the next pair, and returns its index.
-fn Builder.add_primer(edit self, name: Str, letters: [u8]) -> Int {
-  codes = letters.map(letter => Code.from_letter(letter) else fail Problem.not_a_nucleotide(letter))
-  if not dna.expands_within(codes, @max_expansions) {
-    fail Problem.too_ambiguous(name, @max_expansions)
-  }
+fn Builder.add_primer(edit self, take primer: Primer) -> Int {
+  proved require dna.degeneracy(primer.codes) <= @panel.max_expansions
 
-  index = @primer_indexes.get_or_insert(codes, @panel.primers.size)
-  if index == @panel.primers.size { @panel.primers.push(Primer { name, codes, pairs: [] }) }
+  index = @primer_indexes.get_or_insert(primer.codes, @panel.primers.size)
+  if index == @panel.primers.size { @panel.primers.push(primer) }
   @panel.primers[index].pairs.push_unique(@panel.pairs.size)
   index
 }

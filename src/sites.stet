@@ -1,7 +1,7 @@
 // Finds where primers bind, with one pass over a template for all of them and both strands.
 import extra/multi_search
 import ./dna
-import ./panel { Primer }
+import ./panel { Panel }
 
 // `start` counts from 0, and `end` is just past the last base. `primer` is an index.
 pub data Site { start: Size, end: Size, primer: Int } where start < end
@@ -30,9 +30,12 @@ type Origin { primer: Int, strand: Strand }
 pub type Finder { searcher: multi_search.Searcher, origins: List<Origin> }
 
 // Returns none if the primers expand to more than the searcher can hold.
-pub fn Finder.compile(primers: [Primer]) -> Finder? {
+pub fn Finder.compile(panel: Panel) -> Finder? {
+  // Nothing that's over the limit is ever expanded, on either strand.
+  claim before dna.expand(codes) { dna.degeneracy(codes) <= panel.max_expansions }
+
   var needles = List<List<u8>>(), origins = List<Origin>()
-  for index, primer in primers {
+  for index, primer in panel.primers {
     needles.append(dna.expand(primer.codes))
     origins.grow_to(needles.size, Origin { primer: index, strand: :forward })
     needles.append(dna.expand(dna.reverse_complement(primer.codes)))

@@ -1,9 +1,9 @@
-import ./helpers { codes }
+import ./panel
 
 // Lists the forward sites and then the reverse ones, each as PRIMER:START-END.
 fn found(primers: [Str], bases: Str) -> (Text, Text) {
-  listed = primers.map(letters => Primer { name: letters, codes: codes(letters), pairs: [] })
-  finder = Finder.compile(listed) else panic("the primers are small")
+  lines = primers.map(letters => "{letters} {letters} {letters}")
+  finder = Finder.compile(panel.parse(lines.join("\n"), 4096)) else panic("the primers are small")
   sites = finder.find(bases)
   (describe(sites.forward), describe(sites.reverse))
 }
