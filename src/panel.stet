@@ -13,6 +13,22 @@ pub data Primer {
 // `forward` and `reverse` are indexes of primers.
 pub data Pair { name: Text, forward: Int, reverse: Int }
 
+pub spec fn Pair.lists(self, primer: Int) -> Bool { @forward == primer or @reverse == primer }
+
+// The indexes of the pairs that list a primer, in order.
+pub spec fn pairs_listing(pairs: [Pair], primer: Int) -> [Int] {
+  range_list(0, pairs.size).filter(index => pairs[index].lists(primer))
+}
+
+proof fn one_more_pair(pairs: [Pair], pair: Pair, primer: Int) {
+  claim pairs_listing(pairs + [pair], primer)
+    == pairs_listing(pairs, primer) + if pair.lists(primer) { [pairs.size] } else { [] }
+
+  prove range_list(0, pairs.size + 1) == range_list(0, pairs.size) + [pairs.size]
+  prove range_list(0, pairs.size).filter(index => (pairs + [pair])[index].lists(primer))
+    == pairs_listing(pairs, primer)
+}
+
 pub type Panel {
   pub readonly max_expansions: Int,
   pub readonly primers: List<Primer> = [],
@@ -20,12 +36,42 @@ pub type Panel {
 }
   // No primer is over the expansion limit.
   claim every primer in @primers { dna.degeneracy(primer.codes) <= @max_expansions }
+  // No sequence is in the tube twice, so no product is counted twice.
+  claim every i in 0..@primers.size {
+    every j in 0..i { @primers[i].codes != @primers[j].codes }
+  }
+  // The pairs and the primers agree on which belongs to which.
+  claim every pair in @pairs {
+    0 <= pair.forward < @primers.size and 0 <= pair.reverse < @primers.size
+  }
+  claim every index, primer in @primers { primer.pairs == pairs_listing(@pairs, index) }
+
+fn Panel.add_pair(edit self, take pair: Pair) {
+  proved require 0 <= pair.forward < @primers.size, 0 <= pair.reverse < @primers.size
+  claim @pairs == old @pairs + [old pair]
+  claim @primers.size == old @primers.size
+  claim every index, primer in @primers { primer.codes == (old @primers)[index].codes }
+
+  @primers[pair.forward].pairs.push(@pairs.size)
+  if pair.reverse != pair.forward { @primers[pair.reverse].pairs.push(@pairs.size) }
+  prove every index, primer in @primers {
+    primer.pairs == pairs_listing(@pairs + [pair], index)
+  } by {
+    one_more_pair(@pairs, pair, index)
+  }
+
+  @pairs.push(pair)
+}
 
 type Builder {
   panel: Panel,
   pair_names: Set<Text> = Set(),
   primer_indexes: Map<List<Code>, Int> = Map(),
 }
+  claim every index, primer in @panel.primers { @primer_indexes.get(primer.codes) == index }
+  claim every codes, index in @primer_indexes {
+    @panel.primers.get(index) is some(primer) and primer.codes == codes
+  }
 
 const separators = ascii_set(" \t,")
 
@@ -48,12 +94,44 @@ fn Builder.add_line(edit self, line: Str) {
   [name_field, forward_field, reverse_field] = fields else fail Problem.wrong_field_count
   name = invalid.read_name(name_field)
   if @pair_names.has(name) { fail Problem.duplicate_pair(name) }
-
-  forward = read_primer("{name}.F", forward_field, @panel.max_expansions)
-  reverse = read_primer("{name}.R", reverse_field, @panel.max_expansions)
-  pair = Pair { name, forward: @add_primer(forward), reverse: @add_primer(reverse) }
+  @add_pair(name, forward_field, reverse_field)
   @pair_names.add(name)
-  @panel.pairs.push(pair)
+}
+
+fn Builder.add_pair(edit self, name: Str, forward_letters: [u8], reverse_letters: [u8]) {
+  // The new pair's primers are the ones that were written, and the earlier pairs keep theirs.
+  claim if succeeds {
+    @panel.pairs.last() is some(pair)
+      and @panel.pairs == old @panel.pairs + [pair]
+      and spells(forward_letters, @panel.primers[pair.forward].codes)
+      and spells(reverse_letters, @panel.primers[pair.reverse].codes)
+  }
+
+  claim @panel.keeps_primers_of(old @panel)
+
+  forward = @add_primer("{name}.F", forward_letters)
+  reverse = @add_primer("{name}.R", reverse_letters)
+  @panel.add_pair(Pair { name, forward, reverse })
+}
+
+spec fn Panel.keeps_primers_of(self, earlier: Panel) -> Bool {
+  earlier.primers.size <= @primers.size
+    and every index, primer in earlier.primers { @primers[index].codes == primer.codes }
+}
+
+// Returns the index of the primer, which is added unless the panel has its sequence already.
+fn Builder.add_primer(edit self, name: Str, letters: [u8]) -> Int {
+  claim if succeeds {
+    @panel.primers.get(result) is some(primer) and spells(letters, primer.codes)
+  }
+
+  claim @panel.keeps_primers_of(old @panel)
+
+  codes = read_codes(name, letters, @panel.max_expansions)
+  if @primer_indexes.get(codes) is some(index) { return index }
+  @primer_indexes[codes] = @panel.primers.size
+  @panel.primers.push(Primer { name, codes, pairs: [] })
+  @panel.primers.size - 1
 }
 
 spec fn spells(letters: [u8], codes: [Code]) -> Bool {
@@ -61,11 +139,9 @@ spec fn spells(letters: [u8], codes: [Code]) -> Bool {
     and every at, letter in letters { Code.from_letter(letter) == codes[at] }
 }
 
-fn read_primer(name: Str, letters: [u8], limit: Int) -> Primer {
+fn read_codes(name: Str, letters: [u8], limit: Int) -> List<Code> {
   // A primer is read whole, and is refused only for a wrong letter or for being over the limit.
-  claim if succeeds {
-    spells(letters, result.codes) and dna.degeneracy(result.codes) <= limit
-  }
+  claim if succeeds { spells(letters, result) and dna.degeneracy(result) <= limit }
 
   claim every codes: List<Code> {
     if spells(letters, codes) { fails == (dna.degeneracy(codes) > limit) }
@@ -73,15 +149,5 @@ fn read_primer(name: Str, letters: [u8], limit: Int) -> Primer {
 
   codes = letters.map(letter => Code.from_letter(letter) else fail Problem.not_a_nucleotide(letter))
   if not dna.expands_within(codes, limit) { fail Problem.too_ambiguous(name, limit) }
-  Primer { name, codes, pairs: [] }
-}
-
-// Adds a primer of the next pair, and returns its index.
-fn Builder.add_primer(edit self, take primer: Primer) -> Int {
-  proved require dna.degeneracy(primer.codes) <= @panel.max_expansions
-
-  index = @primer_indexes.get_or_insert(primer.codes, @panel.primers.size)
-  if index == @panel.primers.size { @panel.primers.push(primer) }
-  @panel.primers[index].pairs.push_unique(@panel.pairs.size)
-  index
+  codes
 }
