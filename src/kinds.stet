@@ -1,5 +1,5 @@
 // Says whose product each product is.
-import ./panel { Panel }
+import ./panel { Pair, Panel }
 import ./products { Product }
 
 pub table Kind | label: Str {
@@ -11,13 +11,52 @@ pub table Kind | label: Str {
 // `pairs` holds the indexes of the pairs that would make the product by themselves.
 pub data Source { kind: Kind, pairs: List<Int> }
 
+// Whether the pair would make the product in a tube of its own.
+pub spec fn makes_alone(pair: Pair, product: Product) -> Bool {
+  pair.lists(product.left) and pair.lists(product.right)
+}
+
+// Whether it takes primers from two pairs to make the product.
+pub spec fn is_cross(product: Product, pairs: [Pair]) -> Bool {
+  every pair in pairs { not makes_alone(pair, product) }
+}
+
+// The product is credited to each pair that would make it alone, once, and to no other.
+pub spec fn Source.describes(self, product: Product, pairs: [Pair]) -> Bool {
+  @pairs == range_list(0, pairs.size).filter(index => makes_alone(pairs[index], product))
+    and match @kind {
+      :self_primed => product.left == product.right
+      :paired => product.left != product.right and not is_cross(product, pairs)
+      :cross => product.left != product.right and is_cross(product, pairs)
+    }
+}
+
 pub fn source_of(product: Product, panel: Panel) -> Source {
   claim (result.kind is :self_primed) == (product.left == product.right)
+  claim result.describes(product, panel.pairs)
+
+  // A product is never shown as a pair's unless it has that pair's two primers, one at each end.
+  claim if result.kind is :paired {
+    result.pairs.size > 0 and every index in result.pairs {
+      panel.pairs.get(index) is some(pair)
+        and ((pair.forward, pair.reverse) == (product.left, product.right)
+          or (pair.forward, pair.reverse) == (product.right, product.left))
+    }
+  }
 
   pairs = panel.primers[product.left].pairs.filter(index => {
     pair = panel.pairs[index]
     pair.forward == product.right or pair.reverse == product.right
   })
+
+  prove pairs == range_list(0, panel.pairs.size)
+      .filter(index => makes_alone(panel.pairs[index], product)) by {
+    filter_twice(
+      range_list(0, panel.pairs.size),
+      index => panel.pairs.get(index) is some(pair) and pair.lists(product.left),
+      index => panel.pairs.get(index) is some(pair) and pair.lists(product.right),
+    )
+  }
 
   kind: Kind = if product.left == product.right {
     :self_primed
@@ -28,4 +67,9 @@ pub fn source_of(product: Product, panel: Panel) -> Source {
   }
 
   Source { kind, pairs }
+}
+
+proof fn filter_twice(indexes: [Int], first: fn(Int) -> Bool, second: fn(Int) -> Bool) {
+  claim indexes.filter(first).filter(second)
+    == indexes.filter(index => first(index) and second(index))
 }
