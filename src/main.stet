@@ -5,7 +5,6 @@ import system
 import ./dna
 import ./fasta { Template }
 import ./invalid { Invalid }
-import ./kinds
 import ./panel { Panel }
 import ./products { Window }
 import ./report
@@ -76,8 +75,7 @@ fn run(options: Options) {
       found = finder.find(template.bases)
       for site in found.forward {
         for product in products.starting_at(site, found, window) {
-          source = kinds.source_of(product, tube)
-          tally.add(product, source, tube)
+          source = tally.add(product)
           row = report.product_row(template.name, product, source, tube)
           print(row) catch e { fail lost_output(e) }
         }
@@ -87,7 +85,7 @@ fn run(options: Options) {
     fail lost_output(e)
   }
 
-  print_verdicts(report.pair_table(tally, tube))
+  print_verdicts(report.pair_table(tally))
 }
 
 // The verdicts are output too, and `io.print_error` wouldn't say if they were lost.

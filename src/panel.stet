@@ -20,6 +20,21 @@ pub spec fn pairs_listing(pairs: [Pair], primer: Int) -> [Int] {
   range_list(0, pairs.size).filter(index => pairs[index].lists(primer))
 }
 
+pub proof fn listed_once(pairs: [Pair], primer: Int, index: Int) {
+  require 0 <= index < pairs.size
+  claim pairs_listing(pairs, primer).count_of(index) == Int(pairs[index].lists(primer))
+
+  // Without these steps, the proof takes a long search.
+  last = pairs.size - 1
+  one_more_pair(pairs[..last], pairs[last], primer)
+  prove pairs == pairs[..last] + [pairs[last]]
+  if index < last {
+    listed_once(pairs[..last], primer, index)
+  } else {
+    prove not pairs_listing(pairs[..last], primer).has(index)
+  }
+}
+
 proof fn one_more_pair(pairs: [Pair], pair: Pair, primer: Int) {
   claim pairs_listing(pairs + [pair], primer)
     == pairs_listing(pairs, primer) + if pair.lists(primer) { [pairs.size] } else { [] }

@@ -16,12 +16,12 @@ pub fn product_row(template: Str, product: Product, source: Source, panel: Panel
   "{place}\t{source.kind.label}\t{pairs}\t{left}\t{right}\n"
 }
 
-pub fn pair_table(tally: Tally, panel: Panel) -> Text {
+pub fn pair_table(tally: Tally) -> Text {
   var rows: List<List<Text>> = [["pair", "products", "self", "cross", "flags"]]
   for index, counts in tally.by_pair {
     labels = counts.flags().map(flag => flag.label)
     flags = if labels.is_empty() { "ok" } else { labels.join(",") }
-    name = panel.pairs[index].name
+    name = tally.panel.pairs[index].name
     rows.push([name, "{counts.own()}", "{counts.self_primed}", "{counts.cross}", flags])
   }
 
