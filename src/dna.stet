@@ -61,7 +61,7 @@ pub proof fn reverse_complement_undoes_itself(codes: [Code]) {
 }
 
 // Whether `bases` is one of the concrete sequences that `codes` stands for.
-spec fn stands_for(codes: [Code], bases: [u8]) -> Bool {
+pub spec fn stands_for(codes: [Code], bases: [u8]) -> Bool {
   bases.size == codes.size and every at in 0..codes.size { codes[at].bases.bytes.has(bases[at]) }
 }
 
@@ -116,7 +116,7 @@ pub fn expand(codes: [Code]) -> List<List<u8>> {
     if stands_for(codes, bases) { result.has(bases) }
   }
 
-  claim result.size == degeneracy(codes)
+  claim result.size == degeneracy(codes), result.all_distinct(bases => bases)
 
   var prefixes: List<List<u8>> = [[]]
   for at, code in codes {
@@ -125,7 +125,7 @@ pub fn expand(codes: [Code]) -> List<List<u8>> {
       if stands_for(codes[..at], bases) { prefixes.has(bases) }
     }
 
-    invariant prefixes.size == degeneracy(codes[..at])
+    invariant prefixes.size == degeneracy(codes[..at]), prefixes.all_distinct(bases => bases)
 
     spec shorter = prefixes
     prefixes = extend_each(prefixes, code.bases.bytes)
@@ -147,5 +147,32 @@ fn extend_each(prefixes: [List<u8>], bases: [u8]) -> List<List<u8>> {
     every base in bases { result.has(prefix + [base]) }
   }
 
+  claim if prefixes.all_distinct(prefix => prefix) and bases.all_distinct(base => base) {
+    result.all_distinct(longer => longer)
+  } by {
+    extensions_are_distinct(prefixes, bases)
+  }
+
   prefixes.flat_map(prefix => bases.map(base => prefix + [base]))
+}
+
+proof fn extensions_are_distinct(prefixes: [List<u8>], bases: [u8]) {
+  claim if prefixes.all_distinct(prefix => prefix) and bases.all_distinct(base => base) {
+    prefixes.flat_map(prefix => bases.map(base => prefix + [base])).all_distinct(longer => longer)
+  }
+
+  claim every longer in prefixes.flat_map(prefix => bases.map(base => prefix + [base])) {
+    longer.size > 0 and prefixes.has(longer[..longer.size - 1])
+  }
+
+  if prefixes.last() is some(last) {
+    rest = prefixes[..prefixes.size - 1]
+    extensions_are_distinct(rest, bases)
+    prove prefixes.flat_map(prefix => bases.map(base => prefix + [base]))
+      == rest.flat_map(prefix => bases.map(base => prefix + [base]))
+        + bases.map(base => last + [base])
+    prove every base in bases {
+      (last + [base])[..last.size] == last and (last + [base])[last.size] == base
+    }
+  }
 }

@@ -1,6 +1,6 @@
 // Finds where primers bind, with one pass over a template for all of them and both strands.
 import extra/multi_search
-import ./dna
+import ./needles { Needle }
 import ./panel { Panel }
 
 // `start` counts from 0, and `end` is just past the last base. `primer` is an index.
@@ -23,36 +23,26 @@ pub fn Sites.new(take forward: List<Site>, take reverse: List<Site>) -> Sites {
   Sites { forward, reverse }
 }
 
-type Strand = forward | reverse
-type Origin { primer: Int, strand: Strand }
-
-// `origins` says what each of the searcher's needles was made from.
-pub type Finder { searcher: multi_search.Searcher, origins: List<Origin> }
+// `needles` is in the order of the searcher's.
+pub type Finder { searcher: multi_search.Searcher, needles: List<Needle> }
 
 // Returns none if the primers expand to more than the searcher can hold.
 pub fn Finder.compile(panel: Panel) -> Finder? {
-  // Nothing that's over the limit is ever expanded, on either strand.
-  claim before dna.expand(codes) { dna.degeneracy(codes) <= panel.max_expansions }
-
-  var needles = List<List<u8>>(), origins = List<Origin>()
-  for index, primer in panel.primers {
-    needles.append(dna.expand(primer.codes))
-    origins.grow_to(needles.size, Origin { primer: index, strand: :forward })
-    needles.append(dna.expand(dna.reverse_complement(primer.codes)))
-    origins.grow_to(needles.size, Origin { primer: index, strand: :reverse })
-  }
-
-  searcher =
-    try multi_search.compile(needles.map(needle => needle[..]), :overlapping, ignore_case: true)
-  Finder { searcher, origins }
+  listed = needles.of_panel(panel)
+  searcher = try multi_search.compile(
+    listed.map(needle => needle.bases[..]),
+    :overlapping,
+    ignore_case: true,
+  )
+  Finder { searcher, needles: listed }
 }
 
 pub fn Finder.find(self, bases: [u8]) -> Sites {
   var forward = List<Site>(), reverse = List<Site>()
-  @searcher.each_end(bases, (end, needle) => {
-    origin = @origins[needle]
-    site = Site { start: end - @searcher.needle_size(needle), end, primer: origin.primer }
-    match origin.strand {
+  @searcher.each_end(bases, (end, index) => {
+    needle = @needles[index]
+    site = Site { start: end - needle.bases.size, end, primer: needle.primer }
+    match needle.strand {
       :forward => forward.push(site)
       :reverse => reverse.push(site)
     }
