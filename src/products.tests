@@ -1,6 +1,6 @@
 // Returns the ends of the products from a forward site at 10 to 14.
 fn ends(reverse: [(Size, Size)], min: Size, max: Size) -> List<Size> {
-  sites = Sites([], reverse.map(((start, end)) => Site { start, end, primer: 1 }))
+  sites = Sites([], reverse.map(((start, end)) => Site { start, end, primer: 1 }), proof_only([]))
   starting_at(Site { start: 10, end: 14, primer: 0 }, sites, Window { min, max })
     .map(product => product.end)
 }

@@ -1,13 +1,32 @@
 // Finds where primers bind, with one pass over a template for all of them and both strands.
+part proofs/sites
+
 import extra/multi_search
-import ./needles { Needle }
+import ./needles { Needle, Strand, binds }
 import ./panel { Panel }
 
 // `start` counts from 0, and `end` is just past the last base. `primer` is an index.
 pub data Site { start: Size, end: Size, primer: Int } where start < end
 
-// The places where a template reads as a primer, and as a primer's reverse complement.
-pub type Sites { pub readonly forward: List<Site>, pub readonly reverse: List<Site> }
+spec fn upper_case(letters: [u8]) -> [u8] { letters.map(letter => letter.upper_ascii()) }
+
+// Whether the site's primer really binds the template there, on this strand.
+pub spec fn Site.is_real(self, strand: Strand, panel: Panel, template: [u8]) -> Bool {
+  @end <= template.size
+    and panel.primers.get(@primer) is some(primer)
+    and binds(primer.codes, strand, upper_case(template[@start..@end]))
+}
+
+// What the searcher reports: the needle with this index ends here.
+pub data Hit { end: Int, needle: Int }
+
+// The places where a template reads as a primer, and as a primer's reverse complement. `hits` is
+// what the searcher reported.
+pub type Sites {
+  pub readonly forward: List<Site>,
+  pub readonly reverse: List<Site>,
+  pub readonly hits: ProofOnly<List<Hit>>,
+}
   claim every i in 0..@forward.size {
     every j in 0..i { @forward[j].start <= @forward[i].start }
   }
@@ -15,38 +34,104 @@ pub type Sites { pub readonly forward: List<Site>, pub readonly reverse: List<Si
     every j in 0..i { @reverse[j].end <= @reverse[i].end }
   }
 
-pub fn Sites.new(take forward: List<Site>, take reverse: List<Site>) -> Sites {
+pub fn Sites.new(
+  take forward: List<Site>,
+  take reverse: List<Site>,
+  hits: ProofOnly<List<Hit>>,
+) -> Sites {
   claim is_permutation(result.forward, old forward), is_permutation(result.reverse, old reverse)
+  claim result.hits == hits
 
   forward.sort_by_int(site => site.start)
   reverse.sort_by_int(site => site.end)
-  Sites { forward, reverse }
+  Sites { forward, reverse, hits }
+}
+
+// Whether these are all of the template's sites, each once and on its own strand, and nothing else.
+pub spec fn Sites.are_exact(self, panel: Panel, template: [u8]) -> Bool {
+  every site: Site {
+    @forward.count_of(site) == Int(site.is_real(:forward, panel, template))
+      and @reverse.count_of(site) == Int(site.is_real(:reverse, panel, template))
+  }
 }
 
 // `needles` is in the order of the searcher's.
-pub type Finder { searcher: multi_search.Searcher, needles: List<Needle> }
+pub type Finder {
+  pub readonly panel: read Panel,
+  searcher: multi_search.Searcher,
+  needles: List<Needle>,
+}
+  claim every needle: Needle { @needles.count_of(needle) == Int(needle.belongs_to(@panel)) }
 
 // Returns none if the primers expand to more than the searcher can hold.
 pub fn Finder.compile(panel: Panel) -> Finder? {
+  claim if result is some(finder) { finder.panel == panel }
+
   listed = needles.of_panel(panel)
   searcher = try multi_search.compile(
     listed.map(needle => needle.bases[..]),
     :overlapping,
     ignore_case: true,
   )
-  Finder { searcher, needles: listed }
+  Finder { panel, searcher, needles: listed }
+}
+
+spec fn Hit.is_real(self, listed: [Needle], template: [u8]) -> Bool {
+  listed.get(@needle) is some(needle)
+    and needle.bases.size <= @end <= template.size
+    and upper_case(template[@end - needle.bases.size..@end]) == needle.bases
+}
+
+// Whether the searcher reported each occurrence of each needle once, and nothing else.
+// extra/multi_search promises this, but doesn't prove it for overlapping matches.
+pub spec fn Finder.searched_well(self, template: [u8], hits: [Hit]) -> Bool {
+  every hit: Hit { hits.count_of(hit) == Int(hit.is_real(@needles, template)) }
+}
+
+spec fn Hit.gives(self, site: Site, strand: Strand, listed: [Needle]) -> Bool {
+  listed.get(@needle) is some(needle)
+    and needle.primer == site.primer
+    and needle.strand == strand
+    and @end == site.end
+    and needle.bases.size == site.end - site.start
+}
+
+// Turns each hit into a site as it's reported, so that the hits never take up memory.
+type Collector {
+  needles: [Needle],
+  forward: List<Site> = [],
+  reverse: List<Site> = [],
+  hits: ProofOnly<List<Hit>> = proof_only([]),
+}
+  claim every site: Site {
+    @forward.count_of(site) == @hits.count(hit => hit.gives(site, :forward, @needles))
+      and @reverse.count_of(site) == @hits.count(hit => hit.gives(site, :reverse, @needles))
+  }
+
+fn Collector.add(edit self, hit: Hit) {
+  claim @hits == old @hits + [hit]
+
+  needle = @needles[hit.needle]
+  site = Site { start: hit.end - needle.bases.size, end: hit.end, primer: needle.primer }
+  match needle.strand {
+    :forward => @forward.push(site)
+    :reverse => @reverse.push(site)
+  }
+
+  @hits = proof_only(@hits + [hit])
 }
 
 pub fn Finder.find(self, bases: [u8]) -> Sites {
-  var forward = List<Site>(), reverse = List<Site>()
-  @searcher.each_end(bases, (end, index) => {
-    needle = @needles[index]
-    site = Site { start: end - needle.bases.size, end, primer: needle.primer }
-    match needle.strand {
-      :forward => forward.push(site)
-      :reverse => reverse.push(site)
-    }
+  // Each place where a primer binds is found once, on the right strand, and no other place is.
+  claim if @searched_well(bases, result.hits) { result.are_exact(@panel, bases) }
+
+  var collector = Collector { needles: @needles }
+  @searcher.each_end(bases, (end, needle) => {
+    invariant collector.needles == @needles
+
+    collector.add(Hit { end, needle })
   })
 
-  Sites(forward, reverse)
+  proof sites_follow_from_hits(self, bases, collector)
+  Sites(take collector.forward, take collector.reverse, collector.hits)
 }

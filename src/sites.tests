@@ -1,9 +1,11 @@
+import random
 import ./panel
 
 // Lists the forward sites and then the reverse ones, each as PRIMER:START-END.
 fn found(primers: [Str], bases: Str) -> (Text, Text) {
   lines = primers.map(letters => "{letters} {letters} {letters}")
-  finder = Finder.compile(panel.parse(lines.join("\n"), 4096)) else panic("the primers are small")
+  tube = panel.parse(lines.join("\n"), 4096)
+  finder = Finder.compile(tube) else panic("the primers are small")
   sites = finder.find(bases)
   (describe(sites.forward), describe(sites.reverse))
 }
@@ -33,4 +35,34 @@ test "one stretch can be a site for several primers and strands" {
 test "an ambiguity code matches concrete bases only" {
   expect found(["ARC"], "AAC AGC ATC GYT GCT") == ("0:0-3 0:4-7", "0:16-19")
   expect found(["ANC"], "ANC") == ("", "")
+}
+
+fn draw(edit rng: random.Rng, letters: Str, max_size: Int) -> Text {
+  size = 1 + rng.below(max_size)
+  List.filled_by(size, _ => letters[rng.below(letters.size)]).utf8_lossy()
+}
+
+// This is `searched_well`, which the proof of `find` takes for granted. The searcher has an extra
+// table above 64 needles, and two letters make needles that overlap and nest.
+test "the searcher reports each occurrence of each needle once" (seed: u64) {
+  var rng = random.new(seed), primers = ""
+  letters = if rng.below(2) == 0 { "AAAATTTTW" } else { "ACGTACGTACGTACGTRN" }
+  for index in 0..1 + rng.below(20) {
+    primers.add("p{index} {draw(edit rng, letters, 4)} {draw(edit rng, letters, 6)}\n")
+  }
+
+  tube = panel.parse(primers, 4096)
+  finder = Finder.compile(tube) else panic("the primers are small")
+  template = draw(edit rng, letters + letters.lower_ascii(), 200)
+  upper = template.upper_ascii()
+
+  var reported = List<(Int, Int)>(), expected = List<(Int, Int)>()
+  finder.searcher.each_end(template, (end, index) => reported.push((index, end)))
+  for index, needle in finder.needles {
+    for end in 0..=upper.size {
+      if upper.bytes[..end].ends_with(needle.bases) { expected.push((index, end)) }
+    }
+  }
+
+  expect reported.sorted() == expected
 }
