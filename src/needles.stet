@@ -30,6 +30,17 @@ pub spec fn binds(primer: [Code], strand: Strand, bases: [u8]) -> Bool {
   }
 }
 
+// An ambiguity code or an X in a template matches nothing, not even a primer's N.
+pub proof fn only_plain_bases_bind(primer: [Code], strand: Strand, bases: [u8]) {
+  require binds(primer, strand, bases)
+  claim every base in bases { base is 'A' | 'C' | 'G' | 'T' }
+
+  prove every at, base in bases { base is 'A' | 'C' | 'G' | 'T' } by {
+    prove primer[at].bases.bytes.has(base)
+      or primer[primer.size - 1 - at].bases.bytes.has(partner(base))
+  }
+}
+
 pub spec fn Needle.belongs_to(self, panel: Panel) -> Bool {
   panel.primers.get(@primer) is some(primer) and binds(primer.codes, @strand, @bases)
 }

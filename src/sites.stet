@@ -98,21 +98,29 @@ spec fn Hit.gives(self, site: Site, strand: Strand, listed: [Needle]) -> Bool {
 
 // Turns each hit into a site as it's reported, so that the hits never take up memory.
 type Collector {
-  needles: [Needle],
+  finder: read Finder,
+  template: [u8],
   forward: List<Site> = [],
   reverse: List<Site> = [],
   hits: ProofOnly<List<Hit>> = proof_only([]),
 }
   claim every site: Site {
-    @forward.count_of(site) == @hits.count(hit => hit.gives(site, :forward, @needles))
-      and @reverse.count_of(site) == @hits.count(hit => hit.gives(site, :reverse, @needles))
+    @forward.count_of(site) == @hits.count(hit => hit.gives(site, :forward, @finder.needles))
+      and @reverse.count_of(site) == @hits.count(hit => hit.gives(site, :reverse, @finder.needles))
   }
+  claim every site in @forward { site.is_real(:forward, @finder.panel, @template) }
+  claim every site in @reverse { site.is_real(:reverse, @finder.panel, @template) }
 
 fn Collector.add(edit self, hit: Hit) {
   claim @hits == old @hits + [hit]
 
-  needle = @needles[hit.needle]
+  needle = @finder.needles[hit.needle]
   site = Site { start: hit.end - needle.bases.size, end: hit.end, primer: needle.primer }
+  if not @template[site.start..site.end].equals_no_case_ascii(needle.bases) {
+    panic("the searcher reported a needle that isn't there")
+  }
+
+  proof matching_site_is_real(site, hit.needle, @finder, @template)
   match needle.strand {
     :forward => @forward.push(site)
     :reverse => @reverse.push(site)
@@ -125,13 +133,12 @@ pub fn Finder.find(self, bases: [u8]) -> Sites {
   // Each place where a primer binds is found once, on the right strand, and no other place is.
   claim if @searched_well(bases, result.hits) { result.are_exact(@panel, bases) }
 
-  var collector = Collector { needles: @needles }
-  @searcher.each_end(bases, (end, needle) => {
-    invariant collector.needles == @needles
+  // Even if the searcher is wrong, no site is false. Each hit is checked at run time.
+  claim every site in result.forward { site.is_real(:forward, @panel, bases) }
+  claim every site in result.reverse { site.is_real(:reverse, @panel, bases) }
 
-    collector.add(Hit { end, needle })
-  })
-
-  proof sites_follow_from_hits(self, bases, collector)
+  var collector = Collector { finder: self, template: bases }
+  @searcher.each_end(bases, (end, needle) => collector.add(Hit { end, needle }))
+  proof sites_follow_from_hits(collector)
   Sites(take collector.forward, take collector.reverse, collector.hits)
 }

@@ -1,8 +1,26 @@
-// Why the sites are exact if the searcher's hits are.
+// Why a hit that matches is a real site, and why the sites are exact if the hits are.
 part of sites
 
-proof fn sites_follow_from_hits(finder: Finder, template: [u8], collector: Collector) {
-  require collector.needles == finder.needles
+proof fn matching_site_is_real(site: Site, index: Int, finder: Finder, template: [u8]) {
+  require 0 <= index < finder.needles.size, site.end <= template.size
+  require site.primer == finder.needles[index].primer
+  require template[site.start..site.end].equals_no_case_ascii(finder.needles[index].bases)
+  claim site.is_real(finder.needles[index].strand, finder.panel, template)
+
+  needle = finder.needles[index]
+  count_of_positive(finder.needles, needle)
+  prove needle.belongs_to(finder.panel)
+  needles.only_plain_bases_bind(
+    finder.panel.primers[needle.primer].codes,
+    needle.strand,
+    needle.bases,
+  )
+  prove upper_case(template[site.start..site.end]) == needle.bases
+}
+
+proof fn sites_follow_from_hits(collector: Collector) {
+  spec finder = collector.finder
+  spec template = collector.template
   claim if finder.searched_well(template, collector.hits) {
     every site: Site {
       collector.forward.count_of(site) == Int(site.is_real(:forward, finder.panel, template))
