@@ -6,10 +6,10 @@ import ./dna
 import ./fasta { Template }
 import ./invalid { Invalid }
 import ./panel { Panel }
+import ./predict { Predictor }
 import ./products { Window }
 import ./report
 import ./sites { Finder }
-import ./verdicts { Tally }
 
 // Predicts the PCR products that a set of primer pairs makes on the sequences in a FASTA file.
 data Options {
@@ -66,26 +66,19 @@ fn run(options: Options) {
   finder = Finder.compile(tube)
     else fail Failure.bad_input("the primers stand for too many sequences to search for at once")
   window = Window { min: options.min_size, max: options.max_size }
-  var tally = Tally(tube)
+  var predictor = Predictor(finder, window)
 
   io.with_stdout(print => {
     reader = open_templates(options.templates)
     print(report.product_header)
     each_template(reader, template => {
-      found = finder.find(template.bases)
-      for site in found.forward {
-        for product in products.starting_at(site, found, window) {
-          source = tally.add(product)
-          row = report.product_row(template.name, product, source, tube)
-          print(row) catch e { fail lost_output(e) }
-        }
-      }
+      predictor.add(template, print) catch e { fail lost_output(e) }
     })
   }) catch io.Error(e) {
     fail lost_output(e)
   }
 
-  print_verdicts(report.pair_table(tally))
+  print_verdicts(report.pair_table(predictor.tally))
 }
 
 // The verdicts are output too, and `io.print_error` wouldn't say if they were lost.

@@ -8,7 +8,7 @@ pub data Primer {
   name: Text,
   codes: List<Code>,
   pairs: List<Int>,  // The indexes of the pairs that list it.
-}
+} where codes.size > 0
 
 // `forward` and `reverse` are indexes of primers.
 pub data Pair { name: Text, forward: Int, reverse: Int }

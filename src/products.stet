@@ -1,5 +1,7 @@
 // Pairs up a template's binding sites into products.
-import ./sites { Site, Sites }
+import ./needles { binds }
+import ./panel { Panel }
+import ./sites { Site, Sites, upper_case }
 
 // The sizes that are reported, including both ends.
 pub data Window { min: Size, max: Size } where min <= max
@@ -13,7 +15,18 @@ pub fn Product.length(self) -> Int {
   @end - @start
 }
 
-spec fn makes_product(forward: Site, reverse: Site, window: Window) -> Bool {
+// Whether the left primer binds at the start, the right one binds the other strand at the end, the
+// two don't overlap, and the whole fits the window.
+pub spec fn Product.is_real(self, panel: Panel, template: [u8], window: Window) -> Bool {
+  panel.primers.get(@left) is some(left)
+    and panel.primers.get(@right) is some(right)
+    and @start + left.codes.size + right.codes.size <= @end <= template.size
+    and window.min <= @end - @start <= window.max
+    and binds(left.codes, :forward, upper_case(template[@start..@start + left.codes.size]))
+    and binds(right.codes, :reverse, upper_case(template[@end - right.codes.size..@end]))
+}
+
+pub spec fn makes_product(forward: Site, reverse: Site, window: Window) -> Bool {
   forward.end <= reverse.start and window.min <= reverse.end - forward.start <= window.max
 }
 

@@ -8,7 +8,7 @@ import ./panel { Panel }
 // `start` counts from 0, and `end` is just past the last base. `primer` is an index.
 pub data Site { start: Size, end: Size, primer: Int } where start < end
 
-spec fn upper_case(letters: [u8]) -> [u8] { letters.map(letter => letter.upper_ascii()) }
+pub spec fn upper_case(letters: [u8]) -> [u8] { letters.map(letter => letter.upper_ascii()) }
 
 // Whether the site's primer really binds the template there, on this strand.
 pub spec fn Site.is_real(self, strand: Strand, panel: Panel, template: [u8]) -> Bool {

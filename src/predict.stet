@@ -1,0 +1,77 @@
+// Takes one template from its bases to its rows.
+part proofs/predict
+
+import ./fasta { Template }
+import ./panel { Panel }
+import ./products { Product, Window, makes_product }
+import ./report
+import ./sites { Finder, Site, Sites }
+import ./verdicts { Tally }
+
+// `tally` has the products of all the templates so far.
+pub type Predictor {
+  pub readonly finder: read Finder,
+  pub readonly window: Window,
+  pub readonly tally: Tally,
+}
+  claim @tally.panel == @finder.panel
+
+pub fn Predictor.new(finder: Finder, window: Window) -> Predictor {
+  claim result.window == window,
+    result.finder.panel == finder.panel,
+    result.tally.products.is_empty()
+
+  Predictor { finder, window, tally: Tally(finder.panel) }
+}
+
+// Counts each of the template's products, and prints its row.
+pub fn Predictor.add<E>(edit self, template: Template, print: fn([u8]) fails E) {
+  // No row is made for a product that the template doesn't make, or with the wrong kind or pairs.
+  claim before report.product_row(_, product, source, panel) {
+    product.is_real(panel, template.bases, old @window) and source.describes(product, panel.pairs)
+  }
+
+  // Each product that it does make is counted once.
+  claim if succeeds and @finder.searched_well(template.bases, @finder.find(template.bases).hits) {
+    every product: Product {
+      @tally.products.count_of(product)
+        == (old @tally.products).count_of(product)
+          + Int(product.is_real(@finder.panel, template.bases, @window))
+    }
+  }
+
+  // There's a row for each product that's counted, and it has this template's name.
+  claim before report.product_row(name, product, _, _) {
+    name == template.name and last Tally.add(_, counted) returned _ and counted == product
+  }
+
+  claim if succeeds {
+    report.product_row.calls.size == @tally.products.size - old @tally.products.size
+  }
+
+  found = @finder.find(template.bases)
+  for done, site in found.forward {
+    invariant @tally.products
+      == old @tally.products + products_from(found.forward[..done], found.reverse, @window)
+    invariant report.product_row.calls.size == @tally.products.size - old @tally.products.size
+
+    spec earlier = @tally.products
+    batch = products.starting_at(site, found, @window)
+    for at, product in batch {
+      invariant @tally.products == earlier + batch[..at]
+      invariant report.product_row.calls.size == @tally.products.size - old @tally.products.size
+
+      source = @tally.add(product)
+      print(report.product_row(template.name, product, source, @tally.panel))
+    }
+  }
+
+  prove every product: Product {
+    if found.are_exact(@finder.panel, template.bases) {
+      products_from(found.forward, found.reverse, @window).count_of(product)
+        == Int(product.is_real(@finder.panel, template.bases, @window))
+    }
+  } by {
+    exact_sites_give_exact_products(found, @finder.panel, template.bases, @window, product)
+  }
+}
