@@ -43,10 +43,30 @@ fn name_in(header: [u8]) -> Text {
 // The letters that are kept as they are. X is how some programs mask repeats.
 const kept = ascii_set("ACGTRYSWKMBDHVNXacgtryswkmbdhvnx")
 
+spec fn is_blank(byte: u8) -> Bool { byte is ' ' | '\t' }
+
+spec fn is_allowed(byte: u8) -> Bool {
+  is_blank(byte) or byte.upper_ascii() is 'A'..='D' | 'G' | 'H' | 'K' | 'M' | 'N' | 'R'..='Y'
+}
+
+spec fn bases_in(line: [u8]) -> [u8] {
+  line
+    .filter(byte => not is_blank(byte))
+    .map(byte => if byte == 'U' { 'T' } else if byte == 'u' { 't' } else { byte })
+}
+
 fn add_bases(edit bases: List<u8>, line: [u8]) {
+  // Each letter takes up one position, so that no later site is shifted.
+  claim if succeeds { bases == old bases + bases_in(line) }
+  claim succeeds == line.all(byte => is_allowed(byte))
+
   plain_end = line.skip(0, kept)
   bases.extend(line[..plain_end])
-  for byte in line[plain_end..] {
+  prove bases_in(line[..plain_end]) == line[..plain_end]
+  for at, byte in line[plain_end..] {
+    invariant bases == old bases + bases_in(line[..plain_end + at])
+    invariant line[..plain_end + at].all(each => is_allowed(each))
+
     match byte {
       ' ' | '\t' => {}
       'U' => bases.push('T')
