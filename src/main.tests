@@ -123,6 +123,31 @@ test "each mistake has a message and an exit code" with scenarios {
   })
 }
 
+test "by default, a primer may stand for 4,096 sequences" with scenarios {
+  with_primers("p NNNNNN CAGA", () => expect rows(">t\nAACGTTTCTG").size == 1)
+}
+
+test "a primer of 4,374 sequences is over the default limit" with scenarios {
+  with_primers("p AACG BBBBBBBR", () => {
+    expect refusal("primers t.fa")
+      == (
+        1,
+        "amplicons: primers: line 1: p.R stands for more than 4,096 sequences (see --max-expansions)",
+      )
+  })
+}
+
+test "by default, no product is too short" with scenarios {
+  with_primers("p A G", () => expect rows(">t\nAC") == ["t 0 2 2 pair p p.F p.R"])
+}
+
+test "a primer file has to be text" with scenarios {
+  with_primers("", () => {
+    scenarios.write_file("primers", concat(["p AACG CAGA\n#", [u8(0xff)]]))
+    expect refusal("primers t.fa") == (1, "amplicons: primers: the file isn't UTF-8 text")
+  })
+}
+
 test "a reader that goes away ends the tool with 141" with scenarios {
   with_primers("p AACG CAGA", () => {
     process = start_command("primers t.fa")

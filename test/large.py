@@ -1,7 +1,10 @@
 #!/usr/bin/env python3
-# Runs the built program, $PROGRAM, on a chromosome-sized template and on a dense repeat.
+# Runs the built program, $PROGRAM, on a chromosome-sized template and on a dense repeat, and
+# compares it with regular expressions on a template where primers bind by chance.
+import bisect
 import os
 import random
+import re
 import subprocess
 
 rng = random.Random(1)
@@ -59,5 +62,42 @@ def test_a_repeat_with_a_site_at_every_other_base():
     assert verdicts == [["p", count, count, "0", "multiple-products,self-priming"]]
 
 
+CODES = dict(zip("ACGTRYSWKMBDHVN", "A C G T AG CT CG AT GT AC CGT AGT ACT ACG ACGT".split()))
+
+
+def site_starts(primer, strand):
+    pattern = "".join(f"[{CODES[code]}]" for code in primer)
+    return [match.start() for match in re.finditer(f"(?={pattern})".encode(), strand)]
+
+
+def test_chance_sites_against_regular_expressions():
+    letters = b"ACGTacgt" * 30 + b"UuNnXxRYSWKMBDHV"
+    bases = rng.randbytes(300_000).translate(letters)
+    top = bases.upper().replace(b"U", b"T")
+    bottom = reverse_complement(top)
+    primers = set()
+    while len(primers) < 60:
+        primers.add("".join(rng.choices("ACGT" * 8 + "".join(CODES), k=rng.randint(6, 9))))
+    named = {f"p{index // 2}.{'FR'[index % 2]}": each for index, each in enumerate(sorted(primers))}
+
+    ends = sorted(
+        (len(top) - start, name) for name in named for start in site_starts(named[name], bottom)
+    )
+    expected = [
+        (start, end, left, right)
+        for left in named
+        for start in site_starts(named[left], top)
+        for end, right in ends[bisect.bisect(ends, (start,)) : bisect.bisect(ends, (start + 101,))]
+        if end - start >= len(named[left]) + len(named[right])
+    ]
+    assert len(expected) > 1000
+
+    text = "".join(f"p{i} {named[f'p{i}.F']} {named[f'p{i}.R']}\n" for i in range(30))
+    products, _ = run(text, bases, "--max-size", "100")
+    found = [(int(row[1]), int(row[2]), row[6], row[7]) for row in products]
+    assert sorted(found) == sorted(expected)
+
+
 test_many_ambiguous_pairs_on_a_chromosome()
+test_chance_sites_against_regular_expressions()
 test_a_repeat_with_a_site_at_every_other_base()

@@ -32,8 +32,17 @@ diff expected out
 expect_exit 2 "$PROGRAM" primers missing
 expect_text err 'no such file or folder'
 
+# Standard input opens, and then fails when it's read.
+expect_exit 2 "$PROGRAM" primers - < .
+expect_text err "it's a folder"
+
 if [ -w /dev/full ]; then
   expect_exit 3 sh -c '"$PROGRAM" primers t.fa > /dev/full'
+  expect_text err 'the output is incomplete'
+
+  # These rows don't fit in a buffer, so they're lost partway through a template.
+  { echo '>t'; yes AACGTCTG | head -n 400; } > repeat.fa
+  expect_exit 3 sh -c '"$PROGRAM" primers repeat.fa > /dev/full'
   expect_text err 'the output is incomplete'
 
   expect_exit 3 sh -c '"$PROGRAM" primers t.fa 2> /dev/full'
