@@ -165,14 +165,7 @@ proof fn extensions_are_distinct(prefixes: [List<u8>], bases: [u8]) {
     longer.size > 0 and prefixes.has(longer[..longer.size - 1])
   }
 
-  if prefixes.last() is some(last) {
-    rest = prefixes[..prefixes.size - 1]
-    extensions_are_distinct(rest, bases)
-    prove prefixes.flat_map(prefix => bases.map(base => prefix + [base]))
-      == rest.flat_map(prefix => bases.map(base => prefix + [base]))
-        + bases.map(base => last + [base])
-    prove every base in bases {
-      (last + [base])[..last.size] == last and (last + [base])[last.size] == base
-    }
+  if prefixes.size > 0 {
+    extensions_are_distinct(prefixes[..prefixes.size - 1], bases)
   }
 }

@@ -34,11 +34,6 @@ pub spec fn binds(primer: [Code], strand: Strand, bases: [u8]) -> Bool {
 pub proof fn only_plain_bases_bind(primer: [Code], strand: Strand, bases: [u8]) {
   require binds(primer, strand, bases)
   claim every base in bases { base is 'A' | 'C' | 'G' | 'T' }
-
-  prove every at, base in bases { base is 'A' | 'C' | 'G' | 'T' } by {
-    prove primer[at].bases.bytes.has(base)
-      or primer[primer.size - 1 - at].bases.bytes.has(partner(base))
-  }
 }
 
 pub spec fn Needle.belongs_to(self, panel: Panel) -> Bool {
@@ -91,16 +86,4 @@ proof fn opposite_strand_binds(primer: [Code], opposite: [Code], bases: [u8]) {
   require opposite.size == primer.size
   require every at in 0..primer.size { opposite[at] == primer[primer.size - 1 - at].complement() }
   claim dna.stands_for(opposite, bases) == binds(primer, :reverse, bases)
-
-  if bases.size == primer.size {
-    prove every at in 0..primer.size {
-      opposite[at].bases.bytes.has(bases[at])
-        == primer[primer.size - 1 - at].bases.bytes.has(partner(bases[at]))
-    }
-
-    prove every at in 0..primer.size {
-      opposite[primer.size - 1 - at].bases.bytes.has(bases[primer.size - 1 - at])
-        == primer[at].bases.bytes.has(partner(bases[primer.size - 1 - at]))
-    }
-  }
 }

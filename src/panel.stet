@@ -28,11 +28,7 @@ pub proof fn listed_once(pairs: [Pair], primer: Int, index: Int) {
   last = pairs.size - 1
   one_more_pair(pairs[..last], pairs[last], primer)
   prove pairs == pairs[..last] + [pairs[last]]
-  if index < last {
-    listed_once(pairs[..last], primer, index)
-  } else {
-    prove not pairs_listing(pairs[..last], primer).has(index)
-  }
+  if index < last { listed_once(pairs[..last], primer, index) }
 }
 
 proof fn one_more_pair(pairs: [Pair], pair: Pair, primer: Int) {

@@ -80,6 +80,7 @@ pub fn Tally.add(edit self, product: Product) -> Source {
   prove every index, counts in @by_pair {
     counts.are_for(@panel.pairs[index], @panel.pairs, @products + [product])
   } by {
+    // Each list names a pair once if the pair belongs in it, and otherwise not at all.
     listed_once(@panel.pairs, product.left, index)
     listed_once(@panel.pairs, product.right, index)
     prove source.pairs.count_of(index) == Int(makes_alone(@panel.pairs[index], product))
@@ -104,11 +105,7 @@ fn count_one(edit by_pair: List<Counts>, pairs: [Int], kind: Kind) {
     has_grown((old by_pair)[index], counts, kind, pairs.count_of(index))
   }
 
-  for at, pair in pairs {
-    invariant every index, counts in by_pair {
-      has_grown((old by_pair)[index], counts, kind, pairs[..at].count_of(index))
-    }
-
+  for pair in pairs {
     match kind {
       :paired => by_pair[pair].paired += 1
       :self_primed => by_pair[pair].self_primed += 1

@@ -33,7 +33,6 @@ proof fn count_at(forward: Site, reverse: [Site], window: Window, product: Produ
   if reverse.last() is some(last) {
     rest = reverse[..reverse.size - 1]
     count_at(forward, rest, window, product)
-    prove reverse == rest + [last]
     prove products_at(forward, reverse, window)
       == products_at(forward, rest, window) + products_at(forward, [last], window)
   }
@@ -61,9 +60,6 @@ proof fn count_from(
     rest = forward[..forward.size - 1]
     count_from(rest, reverse, window, product, left, right)
     count_at(last, reverse, window, product)
-    prove forward == rest + [last]
-    prove products_from(forward, reverse, window)
-      == products_from(rest, reverse, window) + products_at(last, reverse, window)
     prove products_at(last, reverse, window).count_of(product)
       == if last == left and makes_product(left, right, window) {
         reverse.count_of(right)
@@ -84,13 +80,8 @@ proof fn exact_sites_give_exact_products(
   claim products_from(found.forward, found.reverse, window).count_of(product)
     == Int(product.is_real(panel, template, window))
 
-  prove every site in found.forward { site.is_real(:forward, panel, template) } by {
-    count_of_positive(found.forward, site)
-  }
-
-  prove every site in found.reverse { site.is_real(:reverse, panel, template) } by {
-    count_of_positive(found.reverse, site)
-  }
+  prove every site in found.forward { site.is_real(:forward, panel, template) }
+  prove every site in found.reverse { site.is_real(:reverse, panel, template) }
 
   if panel.primers.get(product.left) is some(first)
       and panel.primers.get(product.right) is some(second)
@@ -103,13 +94,5 @@ proof fn exact_sites_give_exact_products(
 
     right = Site { start: product.end - second.codes.size, end: product.end, primer: product.right }
     count_from(found.forward, found.reverse, window, product, left, right)
-    prove found.forward.count_of(left) == Int(left.is_real(:forward, panel, template))
-    prove found.reverse.count_of(right) == Int(right.is_real(:reverse, panel, template))
-  } else {
-    prove every site in found.forward {
-      products_at(site, found.reverse, window).count_of(product) == 0
-    } by {
-      count_at(site, found.reverse, window, product)
-    }
   }
 }

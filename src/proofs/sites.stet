@@ -8,14 +8,7 @@ proof fn matching_site_is_real(site: Site, index: Int, finder: Finder, template:
   claim site.is_real(finder.needles[index].strand, finder.panel, template)
 
   needle = finder.needles[index]
-  count_of_positive(finder.needles, needle)
   prove needle.belongs_to(finder.panel)
-  needles.only_plain_bases_bind(
-    finder.panel.primers[needle.primer].codes,
-    needle.strand,
-    needle.bases,
-  )
-  prove upper_case(template[site.start..site.end]) == needle.bases
 }
 
 proof fn sites_follow_from_hits(collector: Collector) {
@@ -76,15 +69,7 @@ proof fn only_one_hit_can_give(site: Site, strand: Strand, finder: Finder, templ
       strand,
     }
 
-    prove needle.belongs_to(finder.panel) == site.is_real(strand, finder.panel, template)
-    prove every hit: Hit {
-      hit.really_gives(site, strand, listed, template)
-        == (hit.end == site.end and listed.get(hit.needle) == needle)
-    }
-
-    count_of_positive(listed, needle)
     if listed.find(needle) is some(index) {
-      prove listed.count_of(needle) == 1
       prove every other in 0..listed.size { other == index or listed[other] != needle }
       prove Hit { end: site.end, needle: index }.really_gives(site, strand, listed, template)
     }
@@ -96,14 +81,4 @@ proof fn hits_giving(site: Site, strand: Strand, listed: [Needle], template: [u8
   require has_one_hit_at_most(site, strand, listed, template)
   claim hits.count(hit => hit.gives(site, strand, listed))
     == Int(any hit: Hit { hit.really_gives(site, strand, listed, template) })
-
-  prove every hit in hits { hit.is_real(listed, template) } by { count_of_positive(hits, hit) }
-  prove every only: Hit {
-    if only.really_gives(site, strand, listed, template) {
-      hits.count(hit => hit.gives(site, strand, listed)) == 1
-    }
-  } by {
-    prove hits.count_of(only) == 1
-    prove every hit in hits { hit.gives(site, strand, listed) == (hit == only) }
-  }
 }
