@@ -30,6 +30,7 @@
 - U is read as T, in primers and templates. Inosine (I) is refused: write N for it.
 - Any other character in a sequence, such as an alignment's `-`, is an error. Spaces, tabs, blank
   lines and lines that start with `;` are skipped. Lines end with LF or CR LF.
+- A form feed or an extra CR at either end of a FASTA line is ignored, as spaces are.
 - A template's name is the first word of its header. Templates may be empty or have the same name.
 - Two pairs can't have the same name. A file with no pairs or no sequences is an error.
 - A primer sequence that's listed more than once is one primer, named after its first listing. Each
@@ -37,3 +38,4 @@
 - Two different primers that bind the same site make separate products.
 - Products are in the order of their templates, and then of their starts.
 - If the FASTA file has a mistake, the rows for earlier templates stay printed, but no verdicts are.
+  That includes the template just above a bad header.

@@ -40,23 +40,46 @@ A verdict on each pair then goes to standard error:
 what its primers make with other pairs' primers in the same tube, which is flagged `cross-priming`.
 
 The exit code is 0 whatever the flags, 1 for a mistake in an input file, 2 for a wrong option or a
-file that can't be read, and 3 if output was lost.
+file that can't be read, and 3 if the products or the verdicts couldn't be written. If the reader of
+the products goes away, as with `| head`, it's 141.
 
 ## What's proved, and what's tested
+The proofs start from the primers' letters and a template's bases, and stop at the values that go
+into a row or a verdict. They don't rule out a crash, or running out of memory.
+
 Proved, for every input:
 - Taking the reverse complement of a sequence of codes twice gives back the original.
-- A primer expands to every sequence that its codes stand for, and no other, and the count that's
-  compared with the limit is exact. The table of what each code stands for is only tested.
+- A pair's primers are the ones that were written. A primer with valid letters is refused exactly
+  when it's over the expansion limit, and nothing that's over your limit is ever expanded.
+- Each primer is searched for on both strands as every sequence that it stands for, and no other.
+- Each letter of a FASTA sequence line takes up one position, U is read as T, and any character
+  within the line that isn't a code, an X, a space or a tab is refused.
 - A forward site makes one product with each reverse site that's wholly downstream and within the
-  size window, and no other. Finding the sites is only tested.
-- A product's length is its end minus its start.
-- A product is classed as `self` exactly when it has the same primer at both ends.
-- A pair's flags follow from its counts, and it has none only if its one product comes from its two
-  primers. The counting is only tested.
+  size window, and no other. A product's length is its end minus its start.
+- A product's kind is right, and it's credited to just the pairs that would make it by themselves.
+- A pair's counts are the numbers of its products of each kind among those that were found, and its
+  flags follow from them. It has no flag only if it makes one product, from its two primers together.
+- A run doesn't succeed unless its verdicts were written.
 
-Also only tested: reading the files, refusing a primer that's over the limit, keeping each
-sequence's sites apart, and printing. The tests compare the whole command with a brute-force model
-on generated inputs, and run it with 500 pairs on 50 million bases.
+Checked at run time: each match that the search library reports is compared with the template, and
+a false one would stop the program. From that check it's proved that no site or product is false: a
+row's left primer binds its template at the start, its right primer binds the other strand at the
+end, they don't overlap, and the product fits the window.
+
+Proved if the search reports each match once: every binding site is found once, even if it overlaps
+another or is in lower case, and every product is counted once and gets one row. That the search
+does so is only tested, which covers the library, how it's set up, and passing on what it reports.
+
+Also only tested:
+- The table of what each code stands for, and which letter is which code.
+- Splitting the files into lines, fields and templates, and searching every template.
+- That the size options become the window, and that a set of primers within the limit is accepted
+  by the search library.
+- The text and the order of the rows and the verdicts, the primers' names, and the exit codes.
+
+The tests compare the whole command with a brute-force model on generated inputs, which have
+primers of up to 70 bases and templates with every letter that's allowed. They also compare the
+built command with regular expressions on 300,000 bases, and run it with 500 pairs on 50 million.
 
 One sequence is in memory at a time. 10,000 pairs on a billion random bases, in four sequences,
 took 4 seconds and 270 MB. Ambiguous primers cost about 1.5 KB for each sequence that they stand
