@@ -58,7 +58,8 @@ Proved, for every input:
   size window, and no other. A product's length is its end minus its start.
 - A product's kind is right, and it's credited to just the pairs that would make it by themselves.
 - A pair's counts are the numbers of its products of each kind among those that were found, and its
-  flags follow from them. It has no flag only if it makes one product, from its two primers together.
+  flags follow from them. It has no flag only if it makes one product by itself, and that product
+  has both of its primers.
 - A run doesn't succeed unless its verdicts were written.
 
 Checked at run time: each match that the search library reports is compared with the template, and
