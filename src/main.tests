@@ -123,6 +123,23 @@ test "each mistake has a message and an exit code" with scenarios {
   })
 }
 
+test "a comment that ends with CR alone doesn't hide the templates after it" with scenarios {
+  with_primers("p AACG CAGA", () => {
+    expect refusal("primers -", input: ">t\nAACGTCTG\n; second file\r>u\rAACGTCTG\r")
+      == (
+        1,
+        "amplicons: standard input: line 3: lines have to end with LF or CR LF, not with CR alone",
+      )
+  })
+}
+
+test "a comment that ends with CR alone doesn't hide the pairs after it" with scenarios {
+  with_primers("p AACG CAGA\n# second file\rq ATTA TATC\r", () => {
+    expect refusal("primers t.fa")
+      == (1, "amplicons: primers: line 2: lines have to end with LF or CR LF, not with CR alone")
+  })
+}
+
 test "by default, a primer may stand for 4,096 sequences" with scenarios {
   with_primers("p NNNNNN CAGA", () => expect rows(">t\nAACGTTTCTG").size == 1)
 }
