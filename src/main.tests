@@ -196,3 +196,46 @@ test "damaged input gives whole rows or a message" (in_primers: Bool, position: 
     expect result.stdout.lines().all(line => line.split('\t').count() == 8)
   })
 }
+
+table LineEnd | bytes: Str {
+  lf          | "\n"
+  cr_lf       | "\r\n"
+  cr          | "\r"
+  lf_cr       | "\n\r"
+  cr_cr_lf    | "\r\r\n"
+}
+
+// Ends the lines from `first` on with each of `ends` in turn, and the other lines with LF.
+fn with_line_ends(text: Str, first: Int, ends: [LineEnd]) -> Text {
+  var changed = ""
+  for index, line in text.lines() {
+    end: LineEnd = if index >= first { ends.get(index - first) else :lf } else { :lf }
+    changed.add(line + end.bytes)
+  }
+
+  changed
+}
+
+test "line endings never change the answer, though odd ones may be refused" (
+  in_primers: Bool,
+  position: u8,
+  ends: List<LineEnd>,
+) with scenarios {
+  // Each kind of line is followed by one that the answer depends on.
+  primers = "# one\np AACG CAGA\n# two\nq ATTA TATC\n\nr CCAA CAGA\ns GGGG TTTT\n"
+  templates = ";one\n>t\nccAACG\n;two\nTCTG\n\nGATA\n;three\n>u four\nAACG\n>v\nCCAATCTG\n"
+  text = if in_primers { primers } else { templates }
+  changed = with_line_ends(text, Int(position) % text.lines().size, ends)
+  with_primers(primers, () => {
+    expected = run_command("primers -", input: templates)
+    expect expected.exit_code == 0
+
+    if in_primers { scenarios.write_file("primers", changed) }
+    result = run_command("primers -", input: if in_primers { templates } else { changed })
+    if result.exit_code == 1 {
+      expect ends.any(end => end is not :lf | :cr_lf)
+    } else {
+      expect result == expected
+    }
+  })
+}
