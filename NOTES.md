@@ -29,7 +29,8 @@
   primer's N.
 - U is read as T, in primers and templates. Inosine (I) is refused: write N for it.
 - Any other character in a sequence, such as an alignment's `-`, is an error. Spaces, tabs, blank
-  lines and lines that start with `;` are skipped. Lines end with LF or CR LF.
+  lines and lines that start with `;` are skipped.
+- Lines end with LF or CR LF. In either file, a CR within a line is an error, even in a comment.
 - A form feed or an extra CR at either end of a FASTA line is ignored, as spaces are.
 - A template's name is the first word of its header. Templates may be empty or have the same name.
 - Two pairs can't have the same name. A file with no pairs or no sequences is an error.

@@ -24,7 +24,8 @@ pub fn Parser.finish(take self) -> Template {
 }
 
 fn Parser.read(edit self, line: [u8]) {
-  if line.is_empty() or line.starts_with(";") { return }
+  if line.is_empty() { return }
+  if line.starts_with(";") { return invalid.check_one_line(line) }
   if line.strip_prefix(">") is some(header) {
     @current = Template { name: name_in(header) }
     return
@@ -35,8 +36,7 @@ fn Parser.read(edit self, line: [u8]) {
 }
 
 fn name_in(header: [u8]) -> Text {
-  // Such a file would otherwise pass for one long header, and seem to make no products.
-  if header.has('\r') { fail Problem.lone_carriage_return }
+  invalid.check_one_line(header)
   invalid.read_name(header.words().first() else fail Problem.unnamed_sequence)
 }
 

@@ -22,3 +22,4 @@ expect parsed(">aligned\nAC--GT") == "line 2: '-' isn't a nucleotide code"
 expect parsed(">protein\nMKLV") == "line 2: 'L' isn't a nucleotide code"
 expect parsed(">one\nACGT>two\nACGT") == "line 2: '>' isn't a nucleotide code"
 expect parsed(">one\rACGT\r") == "line 1: lines have to end with LF or CR LF, not with CR alone"
+expect parsed(">\rACGT\r") == "line 1: lines have to end with LF or CR LF, not with CR alone"

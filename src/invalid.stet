@@ -40,6 +40,12 @@ fn describe(byte: u8) -> Text {
   if byte is '!'..='~' { "'{Char(byte)}'" } else { "byte 0x{byte.hex(2)}" }
 }
 
+// Call this on free text, such as a comment. A CR inside it may be another system's line ending,
+// and then the lines after it would be skipped along with the text.
+pub fn check_one_line(text: [u8]) {
+  if text.has('\r') { fail Problem.lone_carriage_return }
+}
+
 // Names go into the report as they are, so they mustn't be able to break its rows.
 pub fn read_name(bytes: [u8]) -> Text {
   name = bytes.utf8() else fail Problem.not_text

@@ -99,6 +99,7 @@ pub fn parse(text: Str, max_expansions: Int) -> Panel {
 }
 
 fn Builder.add_line(edit self, line: Str) {
+  invalid.check_one_line(line.trim())
   if line.is_blank() or line.trim_start().starts_with("#") { return }
 
   fields = line.split_in(separators).filter(field => not field.is_empty())

@@ -27,6 +27,11 @@ expect refusal("one A C\none G T") == "line 2: there's already a pair named one"
 expect refusal("one AIG C") == "line 1: 'I' isn't a nucleotide code"
 expect refusal("one A Cé") == "line 1: byte 0xc3 isn't a nucleotide code"
 expect refusal("o\u{1b}ne A C") == "line 1: a name has to be UTF-8 text with no control characters"
+
+expect refusal("one A C\rtwo G T")
+  == "line 1: lines have to end with LF or CR LF, not with CR alone"
+
+expect refusal("# one\r\r\ntwo G T") == "accepted"
 expect refusal("one NR NY") == "accepted"
 
 expect refusal("one A BB")
