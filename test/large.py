@@ -5,6 +5,7 @@ import bisect
 import os
 import random
 import re
+import resource
 import subprocess
 
 rng = random.Random(1)
@@ -62,6 +63,29 @@ def test_a_repeat_with_a_site_at_every_other_base():
     assert verdicts == [["p", count, count, "0", "multiple-products,self-priming"]]
 
 
+def timed_run(primers, bases, *options):
+    """Returns what `run` does, and the seconds of CPU time that the program took."""
+    before = resource.getrusage(resource.RUSAGE_CHILDREN).ru_utime
+    products, verdicts = run(primers, bases, *options)
+    return products, verdicts, resource.getrusage(resource.RUSAGE_CHILDREN).ru_utime - before
+
+
+def test_a_primer_that_many_pairs_share_costs_no_more_time():
+    pairs, copies = 40_000, 5
+    own, reverse = [[random_bases(24) for _ in range(pairs)] for _ in range(2)]
+
+    def seconds(forward):
+        lines = (f"p{i} {forward[i].decode()} {reverse[i].decode()}\n" for i in range(pairs))
+        library = b"".join(forward[i] + reverse_complement(reverse[i]) + b"N" for i in range(pairs))
+        products, verdicts, taken = timed_run("".join(lines), library * copies, "--max-size", "48")
+        assert len(products) == pairs * copies
+        assert verdicts == [f"p{i} {copies} 0 0 multiple-products".split() for i in range(pairs)]
+        return taken
+
+    apart, shared = seconds(own), seconds([own[0]] * pairs)
+    assert shared < 3 * apart, f"{shared:.1f} s with a shared primer, and {apart:.1f} s without"
+
+
 CODES = dict(zip("ACGTRYSWKMBDHVN", "A C G T AG CT CG AT GT AC CGT AGT ACT ACG ACGT".split()))
 
 
@@ -101,3 +125,4 @@ def test_chance_sites_against_regular_expressions():
 test_many_ambiguous_pairs_on_a_chromosome()
 test_chance_sites_against_regular_expressions()
 test_a_repeat_with_a_site_at_every_other_base()
+test_a_primer_that_many_pairs_share_costs_no_more_time()
