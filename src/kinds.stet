@@ -44,20 +44,7 @@ pub fn source_of(product: Product, panel: Panel) -> Source {
     }
   }
 
-  pairs = panel.primers[product.left].pairs.filter(index => {
-    pair = panel.pairs[index]
-    pair.forward == product.right or pair.reverse == product.right
-  })
-
-  prove pairs == range_list(0, panel.pairs.size)
-      .filter(index => makes_alone(panel.pairs[index], product)) by {
-    filter_twice(
-      range_list(0, panel.pairs.size),
-      index => panel.pairs.get(index) is some(pair) and pair.lists(product.left),
-      index => panel.pairs.get(index) is some(pair) and pair.lists(product.right),
-    )
-  }
-
+  pairs = panel.pairs_with(product.left, product.right)
   kind: Kind = if product.left == product.right {
     :self_primed
   } else if pairs.is_empty() {
@@ -67,9 +54,4 @@ pub fn source_of(product: Product, panel: Panel) -> Source {
   }
 
   Source { kind, pairs }
-}
-
-proof fn filter_twice(indexes: [Int], first: fn(Int) -> Bool, second: fn(Int) -> Bool) {
-  claim indexes.filter(first).filter(second)
-    == indexes.filter(index => first(index) and second(index))
 }

@@ -4,46 +4,46 @@ import ./invalid { Invalid, Problem }
 
 // One molecule in the tube. Pairs that list the same sequence share one Primer, which is named
 // after the first of them, so that a product isn't counted once for each listing.
-pub data Primer {
-  name: Text,
-  codes: List<Code>,
-  pairs: List<Int>,  // The indexes of the pairs that list it.
-} where codes.size > 0
+pub data Primer { name: Text, codes: List<Code> } where codes.size > 0
 
 // `forward` and `reverse` are indexes of primers.
 pub data Pair { name: Text, forward: Int, reverse: Int }
 
 pub spec fn Pair.lists(self, primer: Int) -> Bool { @forward == primer or @reverse == primer }
 
-// The indexes of the pairs that list a primer, in order.
-pub spec fn pairs_listing(pairs: [Pair], primer: Int) -> [Int] {
-  range_list(0, pairs.size).filter(index => pairs[index].lists(primer))
+pub spec fn Pair.lists_both(self, one: Int, other: Int) -> Bool { @lists(one) and @lists(other) }
+
+// The indexes of the pairs that list both primers, in order. The two may be the same.
+pub spec fn pairs_listing(pairs: [Pair], one: Int, other: Int) -> [Int] {
+  range_list(0, pairs.size).filter(index => pairs[index].lists_both(one, other))
 }
 
-pub proof fn listed_once(pairs: [Pair], primer: Int, index: Int) {
+pub proof fn listed_once(pairs: [Pair], one: Int, other: Int, index: Int) {
   require 0 <= index < pairs.size
-  claim pairs_listing(pairs, primer).count_of(index) == Int(pairs[index].lists(primer))
+  claim pairs_listing(pairs, one, other).count_of(index) == Int(pairs[index].lists_both(one, other))
 
   // Without these steps, the proof takes a long search.
   last = pairs.size - 1
-  one_more_pair(pairs[..last], pairs[last], primer)
+  one_more_pair(pairs[..last], pairs[last], one, other)
   prove pairs == pairs[..last] + [pairs[last]]
-  if index < last { listed_once(pairs[..last], primer, index) }
+  if index < last { listed_once(pairs[..last], one, other, index) }
 }
 
-proof fn one_more_pair(pairs: [Pair], pair: Pair, primer: Int) {
-  claim pairs_listing(pairs + [pair], primer)
-    == pairs_listing(pairs, primer) + if pair.lists(primer) { [pairs.size] } else { [] }
+proof fn one_more_pair(pairs: [Pair], pair: Pair, one: Int, other: Int) {
+  claim pairs_listing(pairs + [pair], one, other)
+    == pairs_listing(pairs, one, other)
+      + if pair.lists_both(one, other) { [pairs.size] } else { [] }
 
   prove range_list(0, pairs.size + 1) == range_list(0, pairs.size) + [pairs.size]
-  prove range_list(0, pairs.size).filter(index => (pairs + [pair])[index].lists(primer))
-    == pairs_listing(pairs, primer)
+  prove range_list(0, pairs.size).filter(index => (pairs + [pair])[index].lists_both(one, other))
+    == pairs_listing(pairs, one, other)
 }
 
 pub type Panel {
   pub readonly max_expansions: Int,
   pub readonly primers: List<Primer> = [],
   pub readonly pairs: List<Pair> = [],
+  pairs_by_primers: Map<(Int, Int), List<Int>> = Map(),
 }
   // No primer is over the expansion limit.
   claim every primer in @primers { dna.degeneracy(primer.codes) <= @max_expansions }
@@ -55,20 +55,37 @@ pub type Panel {
   claim every pair in @pairs {
     0 <= pair.forward < @primers.size and 0 <= pair.reverse < @primers.size
   }
-  claim every index, primer in @primers { primer.pairs == pairs_listing(@pairs, index) }
+  claim every one: Int {
+    every other: Int {
+      (@pairs_by_primers.get((one, other)) else []) == pairs_listing(@pairs, one, other)
+    }
+  }
+
+pub fn Panel.pairs_with(self, one: Int, other: Int) -> List<Int> {
+  claim result == pairs_listing(@pairs, one, other)
+
+  @pairs_by_primers.get((one, other)) else []
+}
 
 fn Panel.add_pair(edit self, take pair: Pair) {
   proved require 0 <= pair.forward < @primers.size, 0 <= pair.reverse < @primers.size
   claim @pairs == old @pairs + [old pair]
-  claim @primers.size == old @primers.size
-  claim every index, primer in @primers { primer.codes == (old @primers)[index].codes }
+  claim @primers == old @primers
 
-  @primers[pair.forward].pairs.push(@pairs.size)
-  if pair.reverse != pair.forward { @primers[pair.reverse].pairs.push(@pairs.size) }
-  prove every index, primer in @primers {
-    primer.pairs == pairs_listing(@pairs + [pair], index)
+  Pair { forward, reverse, .. } = pair
+  @pairs_by_primers.get_or_insert((forward, forward), []).push(@pairs.size)
+  if reverse != forward {
+    @pairs_by_primers.get_or_insert((forward, reverse), []).push(@pairs.size)
+    @pairs_by_primers.get_or_insert((reverse, forward), []).push(@pairs.size)
+    @pairs_by_primers.get_or_insert((reverse, reverse), []).push(@pairs.size)
+  }
+
+  prove every one: Int {
+    every other: Int {
+      (@pairs_by_primers.get((one, other)) else []) == pairs_listing(@pairs + [pair], one, other)
+    }
   } by {
-    one_more_pair(@pairs, pair, index)
+    one_more_pair(@pairs, pair, one, other)
   }
 
   @pairs.push(pair)
@@ -142,7 +159,7 @@ fn Builder.add_primer(edit self, name: Str, letters: [u8]) -> Int {
   codes = read_codes(name, letters, @panel.max_expansions)
   if @primer_indexes.get(codes) is some(index) { return index }
   @primer_indexes[codes] = @panel.primers.size
-  @panel.primers.push(Primer { name, codes, pairs: [] })
+  @panel.primers.push(Primer { name, codes })
   @panel.primers.size - 1
 }
 

@@ -11,7 +11,8 @@ test "fields are split at spaces, tabs or commas, and comments are skipped" {
 test "a sequence that's listed again is the same primer" {
   panel = parse("one ACG TT\ntwo GG acg\nthree CC CC", 1)
   expect panel.pairs.map(pair => (pair.forward, pair.reverse)) == [(0, 1), (2, 0), (3, 3)]
-  expect panel.primers.map(primer => primer.pairs) == [[0, 1], [0], [1], [2]]
+  expect [0, 1, 2, 3].map(primer => panel.pairs_with(primer, primer)) == [[0, 1], [0], [1], [2]]
+  expect [0, 1, 2, 3].map(primer => panel.pairs_with(primer, 0)) == [[0, 1], [0], [1], []]
 }
 
 fn refusal(text: Str) -> Text {

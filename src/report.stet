@@ -18,11 +18,11 @@ pub fn product_row(template: Str, product: Product, source: Source, panel: Panel
 
 pub fn pair_table(tally: Tally) -> Text {
   var rows: List<List<Text>> = [["pair", "products", "self", "cross", "flags"]]
-  for index, counts in tally.by_pair {
+  for index, pair in tally.panel.pairs {
+    counts = tally.counts(index)
     labels = counts.flags().map(flag => flag.label)
     flags = if labels.is_empty() { "ok" } else { labels.join(",") }
-    name = tally.panel.pairs[index].name
-    rows.push([name, "{counts.own()}", "{counts.self_primed}", "{counts.cross}", flags])
+    rows.push([pair.name, "{counts.own()}", "{counts.self_primed}", "{counts.cross}", flags])
   }
 
   unicode.format_table(rows, [:left, :right, :right, :right])

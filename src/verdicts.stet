@@ -1,11 +1,14 @@
 // Counts each pair's products, and flags the pairs that need another look.
 import cost
-import ./kinds { Kind, Source, is_cross, makes_alone }
+import ./kinds { Source, is_cross, makes_alone }
 import ./panel { Pair, Panel, listed_once }
 import ./products { Product }
 
+// Has room for a Size for each of a pair's two primers.
+pub type Total = Int where 0 <= it <= 1 << 57
+
 // The products of each kind that one pair's primers take part in.
-pub data Counts { paired: Size = 0, self_primed: Size = 0, cross: Size = 0 }
+pub data Counts { paired: Size, self_primed: Total, cross: Total }
 
 // How many products the pair would make by itself.
 pub fn Counts.own(self) -> Int { @paired + @self_primed }
@@ -46,21 +49,48 @@ spec fn Counts.are_for(self, pair: Pair, pairs: [Pair], products: [Product]) -> 
     and @cross == products.count(product => takes_part(pair, product) and is_cross(product, pairs))
 }
 
-// `by_pair` is in the order of the panel's pairs. `products` is all that has been added.
+// How many of the products have this primer at both ends.
+spec fn self_count(primer: Int, products: [Product]) -> Int {
+  products.count(product => product.left == primer and product.right == primer)
+}
+
+// How many of the products are cross products with this primer at one end.
+spec fn cross_count(primer: Int, pairs: [Pair], products: [Product]) -> Int {
+  products.count(
+    product => (product.left == primer) != (product.right == primer) and is_cross(product, pairs)
+  )
+}
+
+// `products` is all that has been added. Self and cross products are counted by primer, since any
+// number of pairs may share one.
 pub type Tally {
   pub readonly panel: read Panel,
-  pub readonly by_pair: List<Counts>,
+  paired_by_pair: List<Size>,
+  self_by_primer: List<Size>,
+  cross_by_primer: List<Size>,
   pub readonly products: ProofOnly<List<Product>> = proof_only([]),
 }
-  claim @by_pair.size == @panel.pairs.size
-  claim every index, counts in @by_pair {
-    counts.are_for(@panel.pairs[index], @panel.pairs, @products)
+  claim @paired_by_pair.size == @panel.pairs.size
+  claim @self_by_primer.size == @panel.primers.size, @cross_by_primer.size == @panel.primers.size
+  claim every index, count in @paired_by_pair {
+    count == @products.count(
+      product => makes_alone(@panel.pairs[index], product) and product.left != product.right
+    )
+  }
+  claim every primer, count in @self_by_primer { count == self_count(primer, @products) }
+  claim every primer, count in @cross_by_primer {
+    count == cross_count(primer, @panel.pairs, @products)
   }
 
 pub fn Tally.new(panel: Panel) -> Tally {
   claim result.panel == panel, result.products.is_empty()
 
-  Tally { panel, by_pair: panel.pairs.map(_ => Counts {}) }
+  Tally {
+    panel,
+    paired_by_pair: panel.pairs.map(_ => 0),
+    self_by_primer: panel.primers.map(_ => 0),
+    cross_by_primer: panel.primers.map(_ => 0),
+  }
 }
 
 // Counts the product, and returns whose it is.
@@ -73,49 +103,65 @@ pub fn Tally.add(edit self, product: Product) -> Source {
 
   source = kinds.source_of(product, @panel)
   match source.kind {
-    :paired | :self_primed => count_one(edit @by_pair, source.pairs, source.kind)
-    // No pair has both primers, so none is counted twice.
+    :paired => count_each(edit @paired_by_pair, source.pairs)
+    :self_primed => @self_by_primer[product.left] += 1
     :cross => {
-      count_one(edit @by_pair, @panel.primers[product.left].pairs, :cross)
-      count_one(edit @by_pair, @panel.primers[product.right].pairs, :cross)
+      @cross_by_primer[product.left] += 1
+      @cross_by_primer[product.right] += 1
     }
   }
 
-  prove every index, counts in @by_pair {
-    counts.are_for(@panel.pairs[index], @panel.pairs, @products + [product])
+  prove every index in 0..@panel.pairs.size {
+    source.pairs.count_of(index) == Int(makes_alone(@panel.pairs[index], product))
   } by {
-    // Each list names a pair once if the pair belongs in it, and otherwise not at all.
-    listed_once(@panel.pairs, product.left, index)
-    listed_once(@panel.pairs, product.right, index)
-    prove source.pairs.count_of(index) == Int(makes_alone(@panel.pairs[index], product))
-    cases source.kind
+    listed_once(@panel.pairs, product.left, product.right, index)
   }
 
   @products = proof_only(@products + [product])
   source
 }
 
-// Whether `after` is `before` with `added` more products of this kind.
-spec fn has_grown(before: Counts, after: Counts, kind: Kind, added: Int) -> Bool {
-  after.paired == before.paired + (if kind is :paired { added } else { 0 })
-    and after.self_primed == before.self_primed + (if kind is :self_primed { added } else { 0 })
-    and after.cross == before.cross + (if kind is :cross { added } else { 0 })
+fn count_each(edit counts: List<Size>, indexes: [Int]) {
+  claim counts.size == old counts.size
+  claim every index, count in counts { count == (old counts)[index] + indexes.count_of(index) }
+
+  for index in indexes { counts[index] += 1 }
 }
 
-// Counts one more product of this kind for each of the pairs.
-fn count_one(edit by_pair: List<Counts>, pairs: [Int], kind: Kind) {
-  claim by_pair.size == old by_pair.size
-  claim every index, counts in by_pair {
-    has_grown((old by_pair)[index], counts, kind, pairs.count_of(index))
+// Returns the counts of the pair with this index.
+pub fn Tally.counts(self, index: Int) -> Counts {
+  require 0 <= index < @panel.pairs.size
+  claim result.are_for(@panel.pairs[index], @panel.pairs, @products)
+
+  pair = @panel.pairs[index]
+  proof primers_add_up(@products, @panel.pairs, index)
+  Counts {
+    paired: @paired_by_pair[index],
+    self_primed: total_for(pair, @self_by_primer),
+    cross: total_for(pair, @cross_by_primer),
+  }
+}
+
+// A pair may list the same primer twice, which counts once.
+fn total_for(pair: Pair, by_primer: [Size]) -> Total {
+  by_primer[pair.forward] + if pair.reverse == pair.forward { 0 } else { by_primer[pair.reverse] }
+}
+
+// No self or cross product has both of a pair's primers, so none is counted twice.
+proof fn primers_add_up(products: [Product], pairs: [Pair], index: Int) {
+  require 0 <= index < pairs.size
+
+  spec pair = pairs[index]
+  spec primers = if pair.reverse == pair.forward {
+    [pair.forward]
+  } else {
+    [pair.forward, pair.reverse]
   }
 
-  for pair in pairs {
-    match kind {
-      :paired => by_pair[pair].paired += 1
-      :self_primed => by_pair[pair].self_primed += 1
-      :cross => by_pair[pair].cross += 1
-    }
-  }
+  claim products.count(product => makes_alone(pair, product) and product.left == product.right)
+    == primers.sum(primer => self_count(primer, products))
+  claim products.count(product => takes_part(pair, product) and is_cross(product, pairs))
+    == primers.sum(primer => cross_count(primer, pairs, products))
 }
 
 // The verdicts, in terms of the products themselves and not of the counts.
@@ -123,7 +169,7 @@ pub proof fn flags_describe_the_products(tally: Tally, index: Int) {
   require 0 <= index < tally.panel.pairs.size
 
   spec pair = tally.panel.pairs[index]
-  spec flags = tally.by_pair[index].flags()
+  spec flags = tally.counts(index).flags()
   spec own = tally.products.filter(product => makes_alone(pair, product))
   claim flags.has(:no_product) == own.is_empty(), flags.has(:multiple) == (own.size > 1)
   claim flags.has(:self_primed) == any product in own { product.left == product.right }
