@@ -57,7 +57,9 @@ fn lost_output(error: io.Error) -> Failure { :write_failed("the output is incomp
 
 fn run(options: Options) {
   // A run doesn't succeed unless its verdicts were written.
-  claim if succeeds { Stderr.write returned :done }
+  claim if succeeds {
+    any report.pair_table(_) returned verdicts { Stderr.write(verdicts.bytes) returned :done }
+  }
 
   // Nothing that's over the user's limit is ever expanded.
   claim before dna.expand(codes) { dna.degeneracy(codes) <= options.max_expansions }

@@ -138,6 +138,17 @@ fn Builder.add_pair(edit self, name: Str, forward_letters: [u8], reverse_letters
 
   claim @panel.keeps_primers_of(old @panel)
 
+  // A pair with valid letters is refused just when one of its primers is over the user's limit.
+  claim every forward_codes: List<Code> {
+    every reverse_codes: List<Code> {
+      if spells(forward_letters, forward_codes) and spells(reverse_letters, reverse_codes) {
+        fails
+          == (max(dna.degeneracy(forward_codes), dna.degeneracy(reverse_codes))
+            > @panel.max_expansions)
+      }
+    }
+  }
+
   forward = @add_primer("{name}.F", forward_letters)
   reverse = @add_primer("{name}.R", reverse_letters)
   @panel.add_pair(Pair { name, forward, reverse })
