@@ -40,6 +40,13 @@ test "the options set the size window" with scenarios {
   })
 }
 
+test "every product of one forward site is printed, up to a full window of them" with scenarios {
+  with_primers("p AACG AAAA", () => {
+    expect rows(">t\nAACG{"T".repeat(5000)}")
+      == List.filled_by(4993, index => "t 0 {8 + index} {8 + index} pair p p.F p.R")
+  })
+}
+
 test "self and cross products are marked" with scenarios {
   with_primers("p AACG CAGA\nq ATTA TATC", () => {
     expect rows(">t\nAACGccCGTTccGATA") == ["t 0 10 10 self p p.F p.F", "t 0 16 16 cross - p.F q.R"]
@@ -151,6 +158,12 @@ test "a primer of 4,374 sequences is over the default limit" with scenarios {
         1,
         "amplicons: primers: line 1: p.R stands for more than 4,096 sequences (see --max-expansions)",
       )
+  })
+}
+
+test "the limit can be raised above its default" with scenarios {
+  with_primers("p AACG BBBBBBBR", () => {
+    expect rows(">t\nAACGTAAAAAAA", "--max-expansions 4374") == ["t 0 12 12 pair p p.F p.R"]
   })
 }
 
