@@ -7,6 +7,7 @@ proof fn matching_site_is_real(site: Site, index: Int, finder: Finder, template:
   require template[site.start..site.end].equals_no_case_ascii(finder.needles[index].bases)
   claim site.is_real(finder.needles[index].strand, finder.panel, template)
 
+  // Every needle that the finder lists binds its primer.
   needle = finder.needles[index]
   prove needle.belongs_to(finder.panel)
 }
@@ -70,6 +71,7 @@ proof fn only_one_hit_can_give(site: Site, strand: Strand, finder: Finder, templ
     }
 
     if listed.find(needle) is some(index) {
+      // The needle is listed only here, so no other hit can give the site.
       prove every other in 0..listed.size { other == index or listed[other] != needle }
       prove Hit { end: site.end, needle: index }.really_gives(site, strand, listed, template)
     }
