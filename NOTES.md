@@ -11,6 +11,21 @@
   as a genome's chromosomes. A primer's products with itself count too, as they'd show on a gel.
 - **What are the size window and the expansion limit?** The spec gives no numbers, so they're
   options: 1 to 5,000 bases inclusive, and 4,096 sequences for each primer.
+- **Should the whole panel have an expansion limit too?** It has none, so many ambiguous primers can
+  run out of memory. A total would refuse them at once, along with panels that a large machine
+  holds.
+- **Should an ambiguity code in a template match?** It matches nothing, with no warning. So a pair
+  can be called ok though it would make a second product on a consensus sequence with an R in a
+  site.
+- **Should circular templates be supported?** A product across a plasmid's origin is missed.
+- **Is another pair's product unintended?** If p.F and q.R are also listed as a pair r, their
+  product is r's alone, and p and q aren't flagged. That suits a shared primer, but in one tube it's
+  an extra band, and adding r takes `cross-priming` off p and q.
+- **Should a comma or a tab always end a field?** Runs of separators count as one, and a space is a
+  separator too. So `p,AACG CAGA,`, a row with a space in one primer and the other left empty, is
+  read as a pair. Keeping empty cells would refuse it, and also files that are lined up with tabs.
+- **Should templates with the same name be refused?** They're accepted, so the rows of
+  `>E. coli K12` and `>E. coli B` both say `E.`.
 
 ## Rules that must always hold
 1. Every product that I'm shown has a forward site upstream of a reverse-complement site on the same

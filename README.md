@@ -38,6 +38,7 @@ A verdict on each pair then goes to standard error:
 
 `products` counts what the pair would make by itself, including its `self` products. `cross` counts
 what its primers make with other pairs' primers in the same tube, which is flagged `cross-priming`.
+If those two primers are also listed as a pair, the product counts for that pair alone.
 
 The exit code is 0 whatever the flags, 1 for a mistake in an input file, 2 for a wrong option or a
 file that can't be read, and 3 if the products or the verdicts couldn't be written. If the reader of
@@ -60,7 +61,8 @@ Proved, for every input:
 - A pair's counts are the numbers of its products of each kind among those that were found, and its
   flags follow from them. It has no flag only if it makes one product by itself, and that product
   has both of its primers.
-- A run doesn't succeed unless its verdicts were written.
+- A run doesn't succeed unless the whole table of verdicts was written.
+- The work of counting a product is limited by the number of pairs that its row names.
 
 Checked at run time: each match that the search library reports is compared with the template, and
 a false one would stop the program. From that check it's proved that no site or product is false: a
@@ -68,20 +70,23 @@ row's left primer binds its template at the start, its right primer binds the ot
 end, they don't overlap, and the product fits the window.
 
 Proved if the search reports each match once: every binding site is found once, even if it overlaps
-another or is in lower case, and every product is counted once and gets one row. That the search
-does so is only tested, which covers the library, how it's set up, and passing on what it reports.
+another or is in lower case, and every product is counted once and has one row made. That the
+search does so is only tested, which covers the library, how it's set up, and passing on what it
+reports.
 
 Also only tested:
 - The table of what each code stands for, and which letter is which code.
 - Splitting the files into lines, fields and templates, and searching every template.
-- That the size options become the window, and that a set of primers within the limit is accepted
-  by the search library.
-- The text and the order of the rows and the verdicts, the primers' names, and the exit codes.
+- That the options become the window and the limit, and that a set of primers within the limit is
+  accepted by the search library.
+- That each row is printed, the text and the order of the rows and the verdicts, the primers' names,
+  and the exit codes.
 
 The tests compare the whole command with a brute-force model on generated inputs, which have
 primers of up to 70 bases and templates with every letter that's allowed. They also compare the
 built command with regular expressions on 300,000 bases, and run it with 500 pairs on 50 million.
 
 One sequence is in memory at a time. 10,000 pairs on a billion random bases, in four sequences,
-took 4 seconds and 270 MB. Ambiguous primers cost about 1.5 KB for each sequence that they stand
-for, on each strand.
+took 4 seconds and 270 MB. Ambiguous primers cost up to about 1.5 KB for each sequence that they
+stand for, on each strand, and nothing limits the total: 1,000 pairs with six Ns in every primer
+took 6 to 10 GB.
