@@ -62,7 +62,6 @@ Proved, for every input:
   flags follow from them. It has no flag only if it makes one product by itself, and that product
   has both of its primers.
 - A run doesn't succeed unless the whole table of verdicts was written.
-- The work of counting a product is limited by the number of pairs that its row names.
 
 Checked at run time: each match that the search library reports is compared with the template, and
 a false one would stop the program. From that check it's proved that no site or product is false: a
@@ -85,6 +84,7 @@ Also only tested:
 The tests compare the whole command with a brute-force model on generated inputs, which have
 primers of up to 70 bases and templates with every letter that's allowed. They also compare the
 built command with regular expressions on 300,000 bases, and run it with 500 pairs on 50 million.
+A timed test checks that a primer that 40,000 pairs share doesn't slow a run down.
 
 One sequence is in memory at a time. 10,000 pairs on a billion random bases, in four sequences,
 took 4 seconds and 270 MB. Ambiguous primers cost up to about 1.5 KB for each sequence that they

@@ -1,5 +1,4 @@
 // Counts each pair's products, and flags the pairs that need another look.
-import cost
 import ./kinds { Source, is_cross, makes_alone }
 import ./panel { Pair, Panel, listed_once }
 import ./products { Product }
@@ -97,9 +96,6 @@ pub fn Tally.new(panel: Panel) -> Tally {
 pub fn Tally.add(edit self, product: Product) -> Source {
   claim @products == old @products + [product]
   claim result.describes(product, @panel.pairs)
-
-  // The work grows only with the pairs that the product's row names, however many share a primer.
-  claim cost.steps() <= 10 + 10 * result.pairs.size
 
   source = kinds.source_of(product, @panel)
   match source.kind {

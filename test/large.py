@@ -86,6 +86,28 @@ def test_a_primer_that_many_pairs_share_costs_no_more_time():
     assert shared < 3 * apart, f"{shared:.1f} s with a shared primer, and {apart:.1f} s without"
 
 
+def test_no_two_primers_make_a_slow_product():
+    # Each of two universal primers is in 40,000 pairs. The products of two different primers, in
+    # either order and whether or not they're a pair, should cost about what an unshared pair's do.
+    pairs, copies = 40_000, 200_000
+    one, two, forward, reverse = (random_bases(24) for _ in range(4))
+    partners = [random_bases(24) for _ in range(2 * pairs)]
+    listed = [(forward, reverse)] + [((one, two)[i % 2], each) for i, each in enumerate(partners)]
+    primers = "".join(f"p{i} {f.decode()} {r.decode()}\n" for i, (f, r) in enumerate(listed))
+
+    def seconds(left, right, kind):
+        library = (left + reverse_complement(right) + b"N") * copies
+        products, _, taken = timed_run(primers, library, "--max-size", "48")
+        assert [row[4] for row in products] == [kind] * copies
+        return taken
+
+    apart = seconds(forward, reverse, "pair")
+    for other, kind in (partners[0], "pair"), (forward, "cross"), (two, "cross"):
+        for ends in (one, other), (other, one):
+            shared = seconds(*ends, kind)
+            assert shared < 3 * apart, f"{kind}: {shared:.1f} s, and {apart:.1f} s without sharing"
+
+
 CODES = dict(zip("ACGTRYSWKMBDHVN", "A C G T AG CT CG AT GT AC CGT AGT ACT ACG ACGT".split()))
 
 
@@ -126,3 +148,4 @@ test_many_ambiguous_pairs_on_a_chromosome()
 test_chance_sites_against_regular_expressions()
 test_a_repeat_with_a_site_at_every_other_base()
 test_a_primer_that_many_pairs_share_costs_no_more_time()
+test_no_two_primers_make_a_slow_product()
