@@ -1,31 +1,9 @@
 # Notes
 
 ## Open questions about the spec
-- **May a product's two sites overlap?** "Upstream" is read as wholly before: the forward site ends
-  at or before the start of the reverse site. Sites that touch make a product, and sites that
-  overlap don't.
-- **Are all the pairs in one tube?** The spec asks for a primer set's unintended products too, so
-  primers from different pairs make products, marked `cross`. These are flagged for both pairs, but
-  don't count toward "no product" or "more than one", which describe a pair run by itself.
-- **Is "more than one product" per template or per file?** Per file: it's read as one sample, such
-  as a genome's chromosomes. A primer's products with itself count too, as they'd show on a gel.
-- **What are the size window and the expansion limit?** The spec gives no numbers, so they're
-  options: 1 to 5,000 bases inclusive, and 4,096 sequences for each primer.
-- **Should the whole panel have an expansion limit too?** It has none, so many ambiguous primers can
-  run out of memory. A total would refuse them at once, along with panels that a large machine
-  holds.
-- **Should an ambiguity code in a template match?** It matches nothing, with no warning. So a pair
-  can be called ok though it would make a second product on a consensus sequence with an R in a
-  site.
-- **Should circular templates be supported?** A product across a plasmid's origin is missed.
-- **Is another pair's product unintended?** If p.F and q.R are also listed as a pair r, their
-  product is r's alone, and p and q aren't flagged. That suits a shared primer, but in one tube it's
-  an extra band, and adding r takes `cross-priming` off p and q.
 - **Should a comma or a tab always end a field?** Runs of separators count as one, and a space is a
   separator too. So `p,AACG CAGA,`, a row with a space in one primer and the other left empty, is
   read as a pair. Keeping empty cells would refuse it, and also files that are lined up with tabs.
-- **Should templates with the same name be refused?** They're accepted, so the rows of
-  `>E. coli K12` and `>E. coli B` both say `E.`.
 
 ## Rules that must always hold
 1. Every product that I'm shown has a forward site upstream of a reverse-complement site on the same
@@ -37,17 +15,33 @@
    over the limit is refused, and never searched in part.
 6. A pair with no product or more than one is flagged, and so is a product of a primer with itself.
    A pair is only called ok if its one product comes from its two primers together.
+7. `--full-names` changes only the template column of a run that succeeds, and every row has eight
+   columns.
 
 ## Other rules
+- A product's two sites may touch, but not overlap: the forward site ends at or before the start of
+  the reverse site.
+- All pairs share one tube, so primers from different pairs make `cross` products. These are flagged
+  for both pairs, but don't count toward "no product" or "more than one".
+- Products are counted for the whole file, and not for each template.
+- A product of two primers that are listed as a pair is that pair's alone. So listing p.F and q.R as
+  a pair r takes `cross-priming` off p and q.
+- By default, the size window is 1 to 5,000 bases inclusive, and the expansion limit is 4,096. That
+  limit is for each primer, with no total.
 - Templates are linear, so no product crosses a plasmid's origin.
 - An ambiguity code or an X in a template takes up a position, but matches nothing, not even a
-  primer's N.
+  primer's N. This rule and the one above can each hide a product, so README.md has to give both
+  near its top.
 - U is read as T, in primers and templates. Inosine (I) is refused: write N for it.
 - Any other character in a sequence, such as an alignment's `-`, is an error. Spaces, tabs, blank
   lines and lines that start with `;` are skipped.
 - Lines end with LF or CR LF. In either file, a CR within a line is an error, even in a comment.
 - A form feed or an extra CR at either end of a FASTA line is ignored, as spaces are.
-- A template's name is the first word of its header. Templates may be empty or have the same name.
+- A template's name is the first word of its header. With `--full-names` it's the whole header after
+  the `>`, without the spaces and tabs at its ends, and with one space for each run of them inside.
+- A name has to be UTF-8 text with no control characters. With `--full-names` that goes for the whole
+  header, so a form feed is refused there unless it's at an end of the line.
+- Templates may be empty or have the same name, with or without `--full-names`.
 - Two pairs can't have the same name. A file with no pairs or no sequences is an error.
 - A primer sequence that's listed more than once is one primer, named after its first listing. Each
   of its products has one row, whose `pair` column lists every pair that makes it.

@@ -4,6 +4,10 @@ Predicts the PCR products that a set of primer pairs makes on the sequences in a
 including the unintended ones. Matches are exact, apart from letter case and the primers' ambiguity
 codes: there's no model of mismatches or melting temperature.
 
+Two things can hide a product with no warning, so that a pair is wrongly called ok:
+- **Templates are linear.** A product across a plasmid's origin isn't found.
+- **An ambiguity code in a template matches nothing,** so a site with an N or an R in it isn't found.
+
     stet release -o out/amplicons
     out/amplicons example/primers.txt example/templates.fa
 
