@@ -147,6 +147,40 @@ test "a comment that ends with CR alone doesn't hide the pairs after it" with sc
   })
 }
 
+const m13_template = ">clone1\nCCGTAAAACGACGGCCAGTTTTTGTCATAGCTGTTTCCTG\n"
+
+test "a row with a missing primer is refused" with scenarios {
+  row = each(
+    "gene A,CAGGAAACAGCTATGAC,",
+    "gene A\tCAGGAAACAGCTATGAC\t",
+    "m13,GTAAAACGA CGGCCAGT,",
+    "m13\tGTAAAACGA CGGCCAGT\t",
+    "m13,GTAAAACGACGGCCAGT,,NA",
+  )
+  above = each("", "t7,TAATACGACTCACTATAGGG,GCTAGTTATTGCTCAGCGG\n")
+  with_primers("{above}{row}\n", () => {
+    result = run_command("primers -", input: m13_template)
+    expect result.exit_code == 1 and result.stdout == ""
+    expect result.stderr.starts_with("amplicons: primers: line {above.lines().size + 1}: ")
+  })
+}
+
+test "each line has its own separator, and empty cells may follow a pair" with scenarios {
+  primers = "m13 , GTAAAACGACGGCCAGT,\tCAGGAAACAGCTATGAC,,\r\n,,,,\r\n"
+    + "t7\t\tTAATACGACTCACTATAGGG \tGCTAGTTATTGCTCAGCGG\t\n"
+    + "sp6  ATTTAGGTGACACTATAG ATTAACCCTCACTAAAGGGA\t\n"
+  templates = m13_template
+    + ">clone2\nTAATACGACTCACTATAGGGACACCGCTGAGCAATAACTAGCG\n"
+    + ">clone3\nGATTTAGGTGACACTATAGCCTCCCTTTAGTGAGGGTTAAT\n"
+  with_primers(primers, () => {
+    expect rows(templates) == [
+      "clone1 2 40 38 pair m13 m13.F m13.R",
+      "clone2 0 42 42 pair t7 t7.F t7.R",
+      "clone3 1 41 40 pair sp6 sp6.F sp6.R",
+    ]
+  })
+}
+
 test "by default, a primer may stand for 4,096 sequences" with scenarios {
   with_primers("p NNNNNN CAGA", () => expect rows(">t\nAACGTTTCTG").size == 1)
 }
