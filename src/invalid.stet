@@ -40,6 +40,8 @@ fn describe(byte: u8) -> Text {
   if byte is '!'..='~' { "'{Char(byte)}'" } else { "byte 0x{byte.hex(2)}" }
 }
 
+pub const blanks = ascii_set(" \t")
+
 // Call this on free text, such as a comment. A CR inside it may be another system's line ending,
 // and then the lines after it would be skipped along with the text.
 pub fn check_one_line(text: [u8]) {

@@ -115,7 +115,27 @@ pub fn parse(text: Str, max_expansions: Int) -> Panel {
   take builder.panel
 }
 
+spec fn unpadded(text: [u8]) -> [u8] { text.trim_chars(invalid.blanks) }
+
+// Whether `field` is all that's between two of the line's separators. Between commas, it also has
+// to be in this column.
+spec fn is_whole_field(field: [u8], column: Size, line: [u8]) -> Bool {
+  row = unpadded(line)
+  if row.has(',') {
+    row.parts(',').get(column) is some(cell) and unpadded(cell) == field
+  } else {
+    row.parts(if row.has('\t') { '\t' } else { ' ' }).any(cell => unpadded(cell) == field)
+  }
+}
+
 fn Builder.add_line(edit self, line: Str) {
+  // A name or a primer is never a part of a field, and never from past an empty cell.
+  claim before Builder.add_pair(_, name, forward, reverse) {
+    is_whole_field(name, 0, line)
+      and is_whole_field(forward, 1, line)
+      and is_whole_field(reverse, 2, line)
+  }
+
   invalid.check_one_line(line.trim())
   if line.is_blank() or line.trim_start().starts_with("#") { return }
 

@@ -37,3 +37,43 @@ expect refusal("one NR NY") == "accepted"
 
 expect refusal("one A BB")
   == "line 1: one.R stands for more than 8 sequences (see --max-expansions)"
+
+type Cell = empty | one_word | two_words
+
+// Every word would do as a name or a primer, so a row that's split wrongly isn't refused by luck.
+const cell_words: List<Text> = ["AA", "CC", "GG", "TT", "AC"]
+
+fn cell_text(cell: Cell, column: Int, gap: Str) -> Text {
+  match cell {
+    :empty => ""
+    :one_word => cell_words[column]
+    :two_words => "{cell_words[column]}{gap}GT"
+  }
+}
+
+test "every row of up to five cells is read as it was written, or refused" {
+  // `gap` goes around each cell, and between its words. It's never of a kind that would separate.
+  (separator, gap) = each((",", " "), (",", "\t"), ("\t", " "), (" ", ""))
+  (padding, margin) = each(("", ""), (gap, " \t"))
+  var cells = List<Cell>()
+  for _ in 0..each(1..=5) { cells.push(each(Cell.all)) }
+
+  texts = List.filled_by(cells.size, column => cell_text(cells[column], column, gap))
+  row = margin + texts.map(text => padding + text + padding).join(separator) + margin
+  file = "first A C\n{row}\n"
+  filled = texts.filter(text => not text.is_empty())
+  is_pair = filled.size == 3
+    and filled.all(text => text.words().count() == 1)
+    and (separator != "," or filled == texts[..3])
+
+  if filled.is_empty() {
+    expect parse(file, 1).pairs.size == 1
+  } else if is_pair {
+    panel = parse(file, 1)
+    expect panel.pairs.map(pair => pair.name) == ["first", filled[0]]
+    expect panel.primers[panel.pairs[1].forward].codes == codes(filled[1])
+    expect panel.primers[panel.pairs[1].reverse].codes == codes(filled[2])
+  } else {
+    expect parse(file, 1) fails Invalid { line_number: some(2), .. }
+  }
+}
