@@ -1,9 +1,7 @@
 # Notes
 
 ## Open questions about the spec
-- **Should a comma or a tab always end a field?** Runs of separators count as one, and a space is a
-  separator too. So `p,AACG CAGA,`, a row with a space in one primer and the other left empty, is
-  read as a pair. Keeping empty cells would refuse it, and also files that are lined up with tabs.
+None.
 
 ## Rules that must always hold
 1. Every product that I'm shown has a forward site upstream of a reverse-complement site on the same
@@ -17,6 +15,8 @@
    A pair is only called ok if its one product comes from its two primers together.
 7. `--full-names` changes only the template column of a run that succeeds, and every row has eight
    columns.
+8. A pair's name and primers are each one whole field of its line: never a part of one, and never
+   from past an empty cell between commas.
 
 ## Other rules
 - A product's two sites may touch, but not overlap: the forward site ends at or before the start of

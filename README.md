@@ -12,8 +12,19 @@ Two things can hide a product with no warning, so that a pair is wrongly called 
     out/amplicons example/primers.txt example/templates.fa
 
 The primer file has a line of `NAME FORWARD REVERSE` for each pair, with both primers written 5' to
-3'. Spaces, tabs or commas separate the fields, and a line that starts with `#` is a comment. Give
-`-` for the FASTA file to read standard input.
+3'. A line that starts with `#` is a comment. Any other has one kind of separator, leaving aside the
+spaces and tabs at its ends:
+- If it has a comma, only commas separate, and each one ends a cell. The first three cells must be
+  filled, and any after them must be empty. A line of empty cells alone, such as `,,,`, is skipped.
+- Otherwise, if it has a tab, only tabs separate. Empty fields are dropped, so columns can be lined
+  up with tabs.
+- Otherwise spaces separate.
+
+Spaces and tabs around a field are dropped, and one inside a name or a primer is an error. Without
+commas, an empty cell can't always be seen: if a row with tabs has no reverse primer, and the note
+`NA` in the next column, that note is read as the primer. So save a spreadsheet with commas.
+
+Give `-` for the FASTA file to read standard input.
 
 | Option | Default | Meaning |
 |-|-|-|

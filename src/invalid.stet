@@ -4,6 +4,7 @@ pub data Invalid { line_number: Int?, problem: Problem }
 pub type Problem =
   | not_text
   | wrong_field_count
+  | blank_in_field
   | duplicate_pair(name: Text)
   | not_a_nucleotide(u8)
   | too_ambiguous(primer: Text, limit: Int)
@@ -25,6 +26,7 @@ fn Problem.message(self) -> Text {
   match self {
     :not_text => "a name has to be UTF-8 text with no control characters"
     :wrong_field_count => "expected a name, a forward primer and a reverse primer"
+    :blank_in_field => "a name or a primer can't have a space or a tab in it"
     :duplicate_pair(name) => "there's already a pair named {name}"
     :not_a_nucleotide(byte) => "{describe(byte)} isn't a nucleotide code"
     :too_ambiguous(primer, limit) => "{primer} stands for more than {limit.with_noun("sequence", "sequences")} (see --max-expansions)"

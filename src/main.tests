@@ -230,7 +230,7 @@ fn damaged(text: Str, position: u8, new_byte: u8?) -> List<u8> {
 
 test "damaged input gives whole rows or a message" (in_primers: Bool, position: u8, new_byte: u8?)
     with scenarios {
-  primers = "# set\np AACG,CNGA\r\n"
+  primers = "# set\np,AACG,CNGA\r\n"
   templates = ">t one\nccAACG\r\n;c\nuCTGcc\n>u\nA"
   with_primers(primers, () => {
     if in_primers {

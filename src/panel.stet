@@ -101,8 +101,6 @@ type Builder {
     @panel.primers.get(index) is some(primer) and primer.codes == codes
   }
 
-const separators = ascii_set(" \t,")
-
 pub fn parse(text: Str, max_expansions: Int) -> Panel {
   claim if succeeds { result.max_expansions == max_expansions }
 
@@ -139,12 +137,30 @@ fn Builder.add_line(edit self, line: Str) {
   invalid.check_one_line(line.trim())
   if line.is_blank() or line.trim_start().starts_with("#") { return }
 
-  fields = line.split_in(separators).filter(field => not field.is_empty())
-  [name_field, forward_field, reverse_field] = fields else fail Problem.wrong_field_count
-  name = invalid.read_name(name_field)
+  fields = split_fields(line)
+  filled = fields.count(field => not field.is_empty())
+  if filled == 0 { return }
+  if filled != 3 or fields[..3].any(field => field.is_empty()) { fail Problem.wrong_field_count }
+  if fields.any(field => field.find_in(invalid.blanks) is not none) { fail Problem.blank_in_field }
+
+  name = invalid.read_name(fields[0])
   if @pair_names.has(name) { fail Problem.duplicate_pair(name) }
-  @add_pair(name, forward_field, reverse_field)
+  @add_pair(name, fields[1], fields[2])
   @pair_names.add(name)
+}
+
+// A line has one kind of separator. Only commas keep an empty field, since tabs and spaces are also
+// used to line up columns.
+fn split_fields(line: Str) -> List<Str> {
+  claim every column, field in result { is_whole_field(field, column, line) }
+
+  row = line.trim_chars(invalid.blanks)
+  if row.has(',') { return split_and_trim(row, ',') }
+  split_and_trim(row, if row.has('\t') { '\t' } else { ' ' }).filter(field => not field.is_empty())
+}
+
+fn split_and_trim(row: Str, separator: Ascii) -> List<Str> {
+  row.split(separator).map(field => field.trim_chars(invalid.blanks))
 }
 
 fn Builder.add_pair(edit self, name: Str, forward_letters: [u8], reverse_letters: [u8]) {

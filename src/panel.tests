@@ -1,7 +1,7 @@
 import ./helpers { codes }
 
 test "fields are split at spaces, tabs or commas, and comments are skipped" {
-  panel = parse("\u{feff}# name forward reverse\r\n\r\none\tacg  TTR\r\ntwo,GG, CC", 2)
+  panel = parse("\u{feff}# name forward reverse\r\n\r\none\tacg \t TTR\r\ntwo,GG, CC", 2)
   expect panel.pairs
     == [Pair { name: "one", forward: 0, reverse: 1 }, Pair { name: "two", forward: 2, reverse: 3 }]
   expect panel.primers.map(primer => primer.name) == ["one.F", "one.R", "two.F", "two.R"]
@@ -24,6 +24,12 @@ expect refusal("# nothing\n") == "there are no primer pairs"
 expect refusal("\none ACG") == "line 2: expected a name, a forward primer and a reverse primer"
 expect refusal("one A C G") == "line 1: expected a name, a forward primer and a reverse primer"
 expect refusal("one,,ACG") == "line 1: expected a name, a forward primer and a reverse primer"
+expect refusal("one,A,C,G") == "line 1: expected a name, a forward primer and a reverse primer"
+expect refusal("one\tacg  TTR") == "line 1: expected a name, a forward primer and a reverse primer"
+expect refusal("one AACG,CNGA") == "line 1: expected a name, a forward primer and a reverse primer"
+expect refusal("gene A,A,C") == "line 1: a name or a primer can't have a space or a tab in it"
+expect refusal("one,A,C\tG") == "line 1: a name or a primer can't have a space or a tab in it"
+expect refusal(",,,\n # one, two\t,,x\n") == "there are no primer pairs"
 expect refusal("one A C\none G T") == "line 2: there's already a pair named one"
 expect refusal("one AIG C") == "line 1: 'I' isn't a nucleotide code"
 expect refusal("one A Cé") == "line 1: byte 0xc3 isn't a nucleotide code"
