@@ -181,6 +181,27 @@ test "each line has its own separator, and empty cells may follow a pair" with s
   })
 }
 
+test "files that each begin with a byte-order mark can be joined" with scenarios {
+  primers = "\u{feff}m13,GTAAAACGACGGCCAGT,CAGGAAACAGCTATGAC\r\n"
+    + "\u{feff}# more primers\r\nt7,TAATACGACTCACTATAGGG,GCTAGTTATTGCTCAGCGG\r\n"
+  templates = "\u{feff}>a\r\nGTAAAACGACGGCCAGTTTGTCATAGCTGTTTCCTG\r\n"
+    + "\u{feff}>b\r\nTAATACGACTCACTATAGGGACACCGCTGAGCAATAACTAGCG\r\n"
+  with_primers(primers, () => {
+    expect rows(templates) == ["a 0 36 36 pair m13 m13.F m13.R", "b 0 42 42 pair t7 t7.F t7.R"]
+  })
+}
+
+test "a byte-order mark doesn't hide that two pairs have the same name" with scenarios {
+  primers = "\u{feff}m13,GTAAAACGACGGCCAGT,CAGGAAACAGCTATGAC\n"
+    + "\u{feff}m13,TAATACGACTCACTATAGGG,GCTAGTTATTGCTCAGCGG\n"
+  with_primers(primers, () => {
+    expect run_command("primers -", input: m13_template) == CommandResult {
+      exit_code: 1,
+      stderr: "amplicons: primers: line 2: there's already a pair named m13\n",
+    }
+  })
+}
+
 test "by default, a primer may stand for 4,096 sequences" with scenarios {
   with_primers("p NNNNNN CAGA", () => expect rows(">t\nAACGTTTCTG").size == 1)
 }
