@@ -307,3 +307,41 @@ test "line endings never change the answer, though odd ones may be refused" (
     }
   })
 }
+
+// Joining a file that's empty but for its mark leaves two marks in a row.
+type MarkCount = Int where 0 <= it <= 3
+
+// Begins the lines from `first` on with each of `counts` byte-order marks in turn. What follows the
+// last LF counts as a line.
+fn with_marks(text: [u8], first: Int, counts: [MarkCount]) -> List<u8> {
+  var lines = List<List<u8>>()
+  for index, line in text.split('\n').list() {
+    count = counts.get(index - first) else 0
+    lines.push(concat(["\u{feff}".repeat(count), line]))
+  }
+
+  lines.join("\n")
+}
+
+test "byte-order marks at the starts of lines never change the answer, or the message" (
+  in_primers: Bool,
+  first: u8,
+  counts: List<MarkCount>,
+  damage: (u8, u8?)?,
+) with scenarios {
+  primers = "p,AACG,CAGA\r\n# one\n\n q\tATTA\tTATC\n,,,\n  # two\nr CCAA CAGA\n"
+  templates = ";one\n>t\r\nccAACG\n;two\n TCTG\n\nGATA\n >u three\n>v\nCCAATCTG\n"
+  valid = if in_primers { primers } else { templates }
+  text = if damage is some((at, byte)) { damaged(valid, at, byte) } else { copy valid.bytes }
+  marked = with_marks(text, Int(first) % text.split('\n').count(), counts)
+  with_primers(primers, () => {
+    scenarios.write_file("t.fa", templates)
+    results = [text, marked].map(contents => {
+      scenarios.write_file(if in_primers { "primers" } else { "t.fa" }, contents)
+      run_command("primers t.fa")
+    })
+
+    expect results[1] == results[0]
+    if damage is none { expect results[0].exit_code == 0 }
+  })
+}
