@@ -17,6 +17,7 @@ None.
    columns.
 8. A pair's name and primers are each one whole field of its line: never a part of one, and never
    from past an empty cell between commas.
+9. A byte-order mark at the start of a line never changes the answer.
 
 ## Other rules
 - A product's two sites may touch, but not overlap: the forward site ends at or before the start of
@@ -36,6 +37,8 @@ None.
 - Any other character in a sequence, such as an alignment's `-`, is an error. Spaces, tabs, blank
   lines and lines that start with `;` are skipped.
 - Lines end with LF or CR LF. In either file, a CR within a line is an error, even in a comment.
+- Several byte-order marks in a row at the start of a line are all ignored. One that's anywhere else,
+  even after a space, is read as any other character is.
 - A form feed or an extra CR at either end of a FASTA line is ignored, as spaces are.
 - A template's name is the first word of its header. With `--full-names` it's the whole header after
   the `>`, without the spaces and tabs at its ends, and with one space for each run of them inside.

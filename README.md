@@ -24,7 +24,8 @@ Spaces and tabs around a field are dropped, and one inside a name or a primer is
 commas, an empty cell can't always be seen: if a row with tabs has no reverse primer, and the note
 `NA` in the next column, that note is read as the primer. So save a spreadsheet with commas.
 
-Give `-` for the FASTA file to read standard input.
+Give `-` for the FASTA file to read standard input. In either file, a byte-order mark at the start
+of a line is ignored, so files can be joined with `cat` as long as each ends with a line break.
 
 | Option | Default | Meaning |
 |-|-|-|

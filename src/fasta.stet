@@ -11,7 +11,7 @@ pub fn Parser.new() -> Parser { Parser {} }
 // If this line starts a template, passes the previous one to `handle`.
 pub fn Parser.add_line<E>(edit self, line: [u8], handle: fn(Template) fails E) {
   @line_number += 1
-  text = line.trim()
+  text = line[invalid.text_start(line)..].trim()
 
   // This comes first, so that a mistake in a header doesn't lose the whole template above it.
   if text.starts_with(">") and @current.take() is some(template) { handle(template) }

@@ -44,6 +44,16 @@ fn describe(byte: u8) -> Text {
 
 pub const blanks = ascii_set(" \t")
 
+const byte_order_mark = "\u{feff}"
+
+// Returns where a line's text starts, after any byte-order marks. Joined files can have one on any
+// line, or several if a file had nothing but its mark.
+pub fn text_start(line: [u8]) -> Size {
+  var start = 0
+  while line[start..].starts_with(byte_order_mark) { start += byte_order_mark.size }
+  start
+}
+
 // Call this on free text, such as a comment. A CR inside it may be another system's line ending,
 // and then the lines after it would be skipped along with the text.
 pub fn check_one_line(text: [u8]) {

@@ -106,7 +106,8 @@ pub fn parse(text: Str, max_expansions: Int) -> Panel {
 
   var builder = Builder { panel: Panel { max_expansions } }
   for index, line in text.lines() {
-    builder.add_line(line) catch problem { fail Invalid { line_number: index + 1, problem } }
+    unmarked = line[invalid.text_start(line)..]
+    builder.add_line(unmarked) catch problem { fail Invalid { line_number: index + 1, problem } }
   }
 
   if builder.panel.pairs.is_empty() { fail Invalid { line_number: none, problem: :no_pairs } }
