@@ -32,6 +32,7 @@ of a line is ignored, so files can be joined with `cat` as long as each ends wit
 | `--min-size N` | 1 | The shortest product to report |
 | `--max-size N` | 5000 | The longest product to report |
 | `--max-expansions N` | 4096 | How many sequences one ambiguous primer may stand for. More is an error |
+| `--full-names` | off | Name each template by its whole header, and not just the first word |
 
 ## The output
 The products go to standard output, separated by tabs:
@@ -40,6 +41,9 @@ The products go to standard output, separated by tabs:
     clone1    7      110  103     pair  m13   m13.F  m13.R
     clone2    2      63   61      pair  t7    t7.F   t7.R
     clone2    2      88   86      self  t7    t7.F   t7.F
+
+`template` is the first word of the header. With `--full-names` it's the whole header after the `>`,
+with one space between words, so split the rows at tabs alone. Templates may have the same name.
 
 As in a BED file, `start` counts from 0 and `end` is just past the last base. `left` and `right` are
 the primers at the two ends. The `kind` is `pair` for a pair's two primers, `self` for one primer at

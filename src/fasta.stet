@@ -4,9 +4,10 @@ import ./invalid { Invalid, Problem }
 // `bases` keeps the file's letter case, and has T for U.
 pub data Template { name: Text, bases: List<u8> = [] }
 
-pub type Parser { line_number: Int = 0, current: Template? = none }
+pub type Parser { full_names: Bool, line_number: Int = 0, current: Template? = none }
 
-pub fn Parser.new() -> Parser { Parser {} }
+// A template is named by its whole header if `full_names` is set, and otherwise by its first word.
+pub fn Parser.new(full_names: Bool) -> Parser { Parser { full_names } }
 
 // If this line starts a template, passes the previous one to `handle`.
 pub fn Parser.add_line<E>(edit self, line: [u8], handle: fn(Template) fails E) {
@@ -27,7 +28,7 @@ fn Parser.read(edit self, line: [u8]) {
   if line.is_empty() { return }
   if line.starts_with(";") { return invalid.check_one_line(line) }
   if line.strip_prefix(">") is some(header) {
-    @current = Template { name: name_in(header) }
+    @current = Template { name: name_in(header, @full_names) }
     return
   }
 
@@ -35,9 +36,13 @@ fn Parser.read(edit self, line: [u8]) {
   add_bases(edit template.bases, line)
 }
 
-fn name_in(header: [u8]) -> Text {
+fn name_in(header: [u8], full_names: Bool) -> Text {
   invalid.check_one_line(header)
-  invalid.read_name(header.words().first() else fail Problem.unnamed_sequence)
+  first_word = header.words().first() else fail Problem.unnamed_sequence
+  if not full_names { return invalid.read_name(first_word) }
+
+  // `words` would also split at a form feed, which a name can't have.
+  invalid.read_name(header.split_in(invalid.blanks).filter(word => not word.is_empty()).join(" "))
 }
 
 // The letters that are kept as they are. X is how some programs mask repeats.

@@ -1,6 +1,6 @@
 // Returns each template as NAME=BASES, or else the message for the mistake.
-fn parsed(text: Str) -> Text {
-  var parser = Parser.new(), templates = List<Template>()
+fn parsed(text: Str, full_names: Bool = false) -> Text {
+  var parser = Parser.new(full_names), templates = List<Template>()
   {
     for line in text.lines() { parser.add_line(line, template => templates.push(template)) }
     templates.push(parser.finish())
@@ -23,3 +23,20 @@ expect parsed(">protein\nMKLV") == "line 2: 'L' isn't a nucleotide code"
 expect parsed(">one\nACGT>two\nACGT") == "line 2: '>' isn't a nucleotide code"
 expect parsed(">one\rACGT\r") == "line 1: lines have to end with LF or CR LF, not with CR alone"
 expect parsed(">\rACGT\r") == "line 1: lines have to end with LF or CR LF, not with CR alone"
+
+test "a full name is the whole header, with one space between words" {
+  expect parsed(">\t E. coli \t K12\t\nA\n>E. coli K12\nC", full_names: true)
+    == "E. coli K12=A E. coli K12=C"
+  expect parsed(">a\u{a0}β > ;b\u{c}\r\r\nA", full_names: true) == "a\u{a0}β > ;b=A"
+  expect parsed("> \t\nA", full_names: true) == "line 1: the header has no name"
+  expect parsed(">a b\rA\r", full_names: true)
+    == "line 1: lines have to end with LF or CR LF, not with CR alone"
+}
+
+test "what a name can't have is refused anywhere in a full name" {
+  char = each("\u{0}", "\u{b}", "\u{c}", "\u{1b}", "\u{7f}", "\u{85}", "\u{2028}", "\u{202e}")
+  header = each(">{char}a b", ">a{char}b", ">a {char} b", ">a b{char}c")
+  expect parsed(header, full_names: true)
+    == "line 1: a name has to be UTF-8 text with no control characters"
+  expect parsed(">a b{char}c") == "a="
+}

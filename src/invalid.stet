@@ -62,6 +62,10 @@ pub fn check_one_line(text: [u8]) {
 
 // Names go into the report as they are, so they mustn't be able to break its rows.
 pub fn read_name(bytes: [u8]) -> Text {
+  claim if succeeds {
+    result == bytes and not result.has('\t') and not result.has('\n')
+  }
+
   name = bytes.utf8() else fail Problem.not_text
   if name.chars.any(char => char.is_unsafe_to_print()) { fail Problem.not_text }
   name

@@ -18,6 +18,7 @@ data Options {
   min_size: Size = 1,  // the shortest product to report, in bases
   max_size: Size = 5000,  // the longest product to report, in bases
   max_expansions: Positive = 4096,  // how many sequences an ambiguous primer may stand for
+  full_names: Bool,  // name each template by its whole header, and not just the first word
 } where min_size <= max_size, "--min-size is above --max-size"
 
 type Positive = Int where it >= 1, "has to be at least 1"
@@ -38,9 +39,9 @@ fn open_templates(file: cli.FileOrDash) -> io.Reader {
   io.reader_or_stdin(file.path()) catch e { fail Failure.read_failed("{e}") }
 }
 
-fn each_template(take reader: io.Reader, handle: fn(Template) fails Failure) {
+fn each_template(take reader: io.Reader, full_names: Bool, handle: fn(Template) fails Failure) {
   name = reader.name
-  var parser = fasta.Parser.new()
+  var parser = fasta.Parser.new(full_names)
   {
     reader.each_line(line => parser.add_line(line, handle))
     handle(parser.finish())
@@ -73,7 +74,7 @@ fn run(options: Options) {
   io.with_stdout(print => {
     reader = open_templates(options.templates)
     print(report.product_header)
-    each_template(reader, template => {
+    each_template(reader, options.full_names, template => {
       predictor.add(template, print) catch e { fail lost_output(e) }
     })
   }) catch io.Error(e) {

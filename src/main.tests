@@ -127,6 +127,7 @@ test "each mistake has a message and an exit code" with scenarios {
       == (2, "amplicons: --min-size is above --max-size (see --help)")
     expect refusal("primers t.fa --max-size -1").0 == 2
     expect refusal("primers t.fa --max-expansions 0").0 == 2
+    expect refusal("primers t.fa --full-names=yes").0 == 2
   })
 }
 
@@ -198,6 +199,42 @@ test "a byte-order mark doesn't hide that two pairs have the same name" with sce
     expect run_command("primers -", input: m13_template) == CommandResult {
       exit_code: 1,
       stderr: "amplicons: primers: line 2: there's already a pair named m13\n",
+    }
+  })
+}
+
+test "--full-names tells apart templates whose headers share a first word" with scenarios {
+  templates = ">clone 1\nCCGTAAAACGACGGCCAGTTTTTGTCATAGCTGTTTCCTG\n>clone 2\nCCCC\n"
+    + "> clone\t 3  (miniprep) \nGTAAAACGACGGCCAGTTTGTCATAGCTGTTTCCTG\n"
+  (option, first, third) =
+    each(("--full-names", "clone 1", "clone 3 (miniprep)"), ("", "clone", "clone"))
+  with_primers("m13 GTAAAACGACGGCCAGT CAGGAAACAGCTATGAC\n", () => {
+    result = run_command("{option} primers -", input: templates)
+    expect result.exit_code == 0 and result.stderr.contains("multiple-products")
+    expect result.stdout.lines()[1..] == [
+      "{first}\t2\t40\t38\tpair\tm13\tm13.F\tm13.R",
+      "{third}\t0\t36\t36\tpair\tm13\tm13.F\tm13.R",
+    ]
+  })
+}
+
+fn after_first_column(output: Str) -> List<Str?> { output.lines().map(line => line.cut('\t').1) }
+
+test "whatever byte a header has, --full-names changes only the template column" with scenarios {
+  with_primers("p AACG CAGA", () => {
+    for byte in 0..256 {
+      input = concat([">t one\nAACGTCTG\n>u\tA", [u8(byte)], "C\nAACGcTCTG\n"])
+      short = run_command("primers -", input: input)
+      full = run_command("primers - --full-names", input: input)
+      expect full.exit_code == if byte is '\t' | '\n' | ' '..='~' { 0 } else { 1 }
+      expect full.stdout.lines().all(line => line.split('\t').count() == 8)
+      if full.exit_code == 0 {
+        expect short.exit_code == 0 and full.stderr == short.stderr
+        expect after_first_column(full.stdout) == after_first_column(short.stdout)
+      } else {
+        expect full.stderr.starts_with("amplicons: standard input: line 3: ")
+        expect full.stdout.lines()[1..] == ["t one\t0\t8\t8\tpair\tp\tp.F\tp.R"]
+      }
     }
   })
 }
