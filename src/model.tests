@@ -63,11 +63,16 @@ fn primer_name(primer: Str, pairs: [Pair]) -> Text {
   if pair.forward == primer { "{pair.name}.F" } else { "{pair.name}.R" }
 }
 
-fn model_row(product: Product, pairs: [Pair]) -> Text {
+fn template_name(index: Int, full_names: Bool) -> Text {
+  if full_names { "t{index} clone {index}" } else { "t{index}" }
+}
+
+fn model_row(product: Product, pairs: [Pair], full_names: Bool) -> Text {
   makers = pairs.filter(pair => pair.makes(product)).map(pair => pair.name).join(",")
   kind = if product.left == product.right { "self" } else { "pair" }
   source = if makers.is_empty() { "cross\t-" } else { "{kind}\t{makers}" }
-  place = "t{product.template}\t{product.start}\t{product.end}\t{product.end - product.start}"
+  template = template_name(product.template, full_names)
+  place = "{template}\t{product.start}\t{product.end}\t{product.end - product.start}"
   "{place}\t{source}\t{primer_name(product.left, pairs)}\t{primer_name(product.right, pairs)}"
 }
 
@@ -110,12 +115,16 @@ fn respelled(edit rng: random.Rng, letters: Str) -> Text {
     .utf8_lossy()
 }
 
+fn pick(edit rng: random.Rng, choices: [Str]) -> Text { choices[rng.below(choices.size)] }
+
 fn primer_file(edit rng: random.Rng, pairs: [Pair]) -> Text {
   var text = ""
   for pair in pairs {
-    text.add(
-      "{pair.name} {respelled(edit rng, pair.forward)} {respelled(edit rng, pair.reverse)}\n"
-    )
+    fields = [pair.name, respelled(edit rng, pair.forward), respelled(edit rng, pair.reverse)]
+    separator = pick(edit rng, [" ", "  ", "\t", "\t \t", ",", " ,\t"])
+    start = pick(edit rng, ["", "\t", "\u{feff}"])
+    end = pick(edit rng, ["", "\t", separator.repeat(2)])
+    text.add("{start}{fields.join(separator)}{end}\n")
   }
 
   text
@@ -127,7 +136,9 @@ fn fasta_file(edit rng: random.Rng, templates: [Text]) -> Text {
   width = 1 + rng.below(20)
   var text = ""
   for index, template in templates {
-    text.add("\n>t{index}\n")
+    start = pick(edit rng, [">", "> ", "\u{feff}>"])
+    gap = pick(edit rng, [" ", "\t", " \t "])
+    text.add("\n{start}t{index}{gap}clone{gap}{index}{pick(edit rng, ["", gap])}\n")
     for line in template.bytes.chunks(width) {
       text.add(line.utf8_lossy() + line_breaks[rng.below(line_breaks.size)])
     }
@@ -140,14 +151,16 @@ fn expect_agreement(edit rng: random.Rng, pairs: [Pair], templates: [Text], min:
   primers = primer_file(edit rng, pairs)
   fasta = fasta_file(edit rng, templates)
   products = model_products(pairs, templates, min, max)
+  full_names = rng.below(2) == 0
+  option = if full_names { "--full-names" } else { "" }
   scenarios.run(main.main, autostart: false, files: [("primers", primers)], () => {
-    result = run_command("primers - --min-size {min} --max-size {max}", input: fasta)
+    result = run_command("primers - --min-size {min} --max-size {max} {option}", input: fasta)
     expect result.exit_code == 0
 
     rows = result.stdout.lines()[1..].map(line => "{line}")
-    expect rows.sorted() == products.map(product => model_row(product, pairs)).sorted()
+    expect rows.sorted() == products.map(product => model_row(product, pairs, full_names)).sorted()
     expect rows.map(row => row.split('\t').list()[..2].join("\t"))
-      == products.map(product => "t{product.template}\t{product.start}")
+      == products.map(product => "{template_name(product.template, full_names)}\t{product.start}")
     expect result.stderr.lines()[1..].map(line => line.words().list().join(" "))
       == pairs.map(pair => model_verdict(pair, pairs, products))
   })
