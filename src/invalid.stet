@@ -44,6 +44,9 @@ fn describe(byte: u8) -> Text {
 
 pub const blanks = ascii_set(" \t")
 
+// The claims on fields share this set with the code, so they rely on what's in it.
+claim every byte: u8 { blanks.has(byte) == (byte is ' ' | '\t') }
+
 const byte_order_mark = "\u{feff}"
 
 // Returns where a line's text starts, after any byte-order marks. Joined files can have one on any

@@ -165,10 +165,11 @@ fn split_and_trim(row: Str, separator: Ascii) -> List<Str> {
 }
 
 fn Builder.add_pair(edit self, name: Str, forward_letters: [u8], reverse_letters: [u8]) {
-  // The new pair's primers are the ones that were written, and the earlier pairs keep theirs.
+  // The new pair's name and primers are the ones that were written, and earlier pairs keep theirs.
   claim if succeeds {
     @panel.pairs.last() is some(pair)
       and @panel.pairs == old @panel.pairs + [pair]
+      and pair.name == name
       and spells(forward_letters, @panel.primers[pair.forward].codes)
       and spells(reverse_letters, @panel.primers[pair.reverse].codes)
   }
