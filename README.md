@@ -65,12 +65,14 @@ file that can't be read, and 3 if the products or the verdicts couldn't be writt
 the products goes away, as with `| head`, it's 141.
 
 ## What's proved, and what's tested
-The proofs start from the primers' letters and a template's bases, and stop at the values that go
-into a row or a verdict. They don't rule out a crash, or running out of memory.
+The proofs start from a line of the primer file and a template's bases, and stop at the values that
+go into a row or a verdict. They don't rule out a crash, or running out of memory.
 
 Proved, for every input:
 - Taking the reverse complement of a sequence of codes twice gives back the original.
-- A pair's primers are the ones that were written. A primer with valid letters is refused exactly
+- A pair's name and primers are each one whole field of its line. If it has commas, they're its first
+  three cells, in order.
+- A pair's primers have the letters of those fields. A primer with valid letters is refused exactly
   when it's over the expansion limit, and nothing that's over your limit is ever expanded.
 - Each primer is searched for on both strands as every sequence that it stands for, and no other.
 - Each letter of a FASTA sequence line takes up one position, U is read as T, and any character
@@ -95,7 +97,12 @@ reports.
 
 Also only tested:
 - The table of what each code stands for, and which letter is which code.
-- Splitting the files into lines, fields and templates, and searching every template.
+- Splitting the files into lines and templates, ignoring byte-order marks, and searching every
+  template.
+- Which lines of the primer file are skipped or refused, and the order of a line's fields if it has
+  no commas.
+- The templates' names, that `--full-names` changes nothing else in a run that succeeds, and that
+  every row has eight columns.
 - That the options become the window and the limit, and that a set of primers within the limit is
   accepted by the search library.
 - That each row is printed, the text and the order of the rows and the verdicts, the primers' names,
