@@ -37,13 +37,13 @@ None.
 - Any other character in a sequence, such as an alignment's `-`, is an error. Spaces, tabs, blank
   lines and lines that start with `;` are skipped.
 - Lines end with LF or CR LF. In either file, a CR within a line is an error, even in a comment.
-- Several byte-order marks in a row at the start of a line are all ignored. One that's anywhere else,
-  even after a space, is read as any other character is.
+- Several byte-order marks in a row at the start of a line are all ignored. One that's anywhere
+  else, even after a space, is read as any other character is.
 - A form feed or an extra CR at either end of a FASTA line is ignored, as spaces are.
 - A template's name is the first word of its header. With `--full-names` it's the whole header after
   the `>`, without the spaces and tabs at its ends, and with one space for each run of them inside.
-- A name has to be UTF-8 text with no control characters. With `--full-names` that goes for the whole
-  header, so a form feed is refused there unless it's at an end of the line.
+- A name has to be UTF-8 text with no control characters. With `--full-names` that goes for the
+  whole header, so a form feed is refused there unless it's at an end of the line.
 - Templates may be empty or have the same name, with or without `--full-names`.
 - Two pairs can't have the same name. A file with no pairs or no sequences is an error.
 - A primer sequence that's listed more than once is one primer, named after its first listing. Each

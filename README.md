@@ -6,7 +6,8 @@ codes: there's no model of mismatches or melting temperature.
 
 Two things can hide a product with no warning, so that a pair is wrongly called ok:
 - **Templates are linear.** A product across a plasmid's origin isn't found.
-- **An ambiguity code in a template matches nothing,** so a site with an N or an R in it isn't found.
+- **An ambiguity code in a template matches nothing,** so a site with an N or an R in it isn't
+  found.
 
     stet release -o out/amplicons
     out/amplicons example/primers.txt example/templates.fa
@@ -70,8 +71,8 @@ go into a row or a verdict. They don't rule out a crash, or running out of memor
 
 Proved, for every input:
 - Taking the reverse complement of a sequence of codes twice gives back the original.
-- A pair's name and primers are each one whole field of its line. If it has commas, they're its first
-  three cells, in order.
+- A pair's name and primers are each one whole field of its line. If it has commas, they're its
+  first three cells, in order.
 - A pair's primers have the letters of those fields. A primer with valid letters is refused exactly
   when it's over the expansion limit, and nothing that's over your limit is ever expanded.
 - Each primer is searched for on both strands as every sequence that it stands for, and no other.
