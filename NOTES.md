@@ -6,18 +6,22 @@ None.
 ## Rules that must always hold
 1. Every product that I'm shown has a forward site upstream of a reverse-complement site on the same
    sequence, and fits my size window. Every such pair of sites is shown, once.
-2. No binding site is missed, even if it overlaps another or is in lower case.
+2. Every site within my two limits, `--mismatches` and `--exact-end`, is found once, and no other, on
+   either strand, even if it overlaps another or is in lower case. Its listed positions are exactly
+   those that mismatch.
 3. A product's length is its end minus its start.
 4. Taking the reverse complement twice gives back the original sequence.
-5. An ambiguous primer is searched for as every sequence that it stands for, and no other. One that's
-   over the limit is refused, and never searched in part.
+5. An ambiguous primer matches as every sequence that it stands for, and no other. One that's over
+   the limit is refused, and never searched in part. Mismatches don't count toward that limit.
 6. A pair with no product or more than one is flagged, and so is a product of a primer with itself.
-   A pair is only called ok if its one product comes from its two primers together.
+   A pair is only called ok if its one product is exact and comes from its two primers together.
 7. `--full-names` changes only the template column of a run that succeeds, and every row has eight
-   columns.
+   columns, or eleven if `--mismatches` is above 0.
 8. A pair's name and primers are each one whole field of its line: never a part of one, and never
    from past an empty cell between commas.
 9. A byte-order mark at the start of a line never changes the answer.
+10. Allowing more mismatches never loses a product or changes its values. The rows with 0 mismatches
+    are exactly the products of a run without the option.
 
 ## Other rules
 - A product's two sites may touch, but not overlap: the forward site ends at or before the start of
@@ -30,9 +34,15 @@ None.
 - By default, the size window is 1 to 5,000 bases inclusive, and the expansion limit is 4,096. That
   limit is for each primer, with no total.
 - Templates are linear, so no product crosses a plasmid's origin.
-- An ambiguity code or an X in a template takes up a position, but matches nothing, not even a
-  primer's N. This rule and the one above can each hide a product, so README.md has to give both
-  near its top.
+- An ambiguity code or an X in a template takes up a position, and is always a mismatch, even
+  against a primer's N.
+- A site is as long as its primer and lies wholly within the template, with no gaps. This rule, the
+  two above and the limits on mismatches can each hide a product, so README.md has to give them all
+  near its top. It also has to say that counting letters doesn't predict melting or yield.
+- With `--exact-end 0`, a primer with no more letters than `--mismatches` binds at every place, even
+  in a run of Ns.
+- `--exact-end` is checked even with `--mismatches 0`, where it changes nothing. A number that
+  doesn't fit in 64 bits is a wrong option.
 - U is read as T, in primers and templates. Inosine (I) is refused: write N for it.
 - Any other character in a sequence, such as an alignment's `-`, is an error. Spaces, tabs, blank
   lines and lines that start with `;` are skipped.
@@ -49,6 +59,9 @@ None.
 - A primer sequence that's listed more than once is one primer, named after its first listing. Each
   of its products has one row, whose `pair` column lists every pair that makes it.
 - Two different primers that bind the same site make separate products.
-- Products are in the order of their templates, and then of their starts.
+- Products are in the order of their templates, and then of their starts. Mismatches play no part in
+  the order, so allowing more of them only adds rows between the others.
+- A pair's `exact` count includes its exact `self` products, as `products` does, and never a `cross`
+  product.
 - If the FASTA file has a mistake, the rows for earlier templates stay printed, but no verdicts are.
   That includes the template just above a bad header.
