@@ -25,6 +25,9 @@ pub fn Code.from_letter(letter: u8) -> Code? {
   if lower == 'u' { :t } else { Code.from_name("{Char(lower)}") }
 }
 
+// Whether a template's letter, in either case, is a base that the code stands for.
+pub fn Code.matches(self, letter: u8) -> Bool { @bases.bytes.has(letter.upper_ascii()) }
+
 pub fn Code.complement(self) -> Code {
   // A pairs with T and C with G, whichever of its bases a code turns out to be.
   claim @bases.has('A') == result.bases.has('T'), @bases.has('T') == result.bases.has('A')

@@ -1,40 +1,10 @@
 // Lists the concrete sequences that a template is searched for.
+import ./binding { Strand, binds }
 import ./dna { Code }
 import ./panel { Panel }
 
-// Whether a site reads as its primer, or as the primer's reverse complement.
-pub type Strand = forward | reverse
-
 // `bases` is in upper case, and `primer` is an index.
 pub data Needle { bases: List<u8>, primer: Int, strand: Strand }
-
-// The base that pairs with this one. Any other letter pairs with nothing.
-spec fn partner(base: u8) -> u8 {
-  match base {
-    'A' => 'T'
-    'T' => 'A'
-    'C' => 'G'
-    'G' => 'C'
-    else => 0
-  }
-}
-
-// Whether these upper-case bases are a site for the primer. This is worded from the chemistry, and
-// doesn't use `expand` or `reverse_complement`, so that it can't share a mistake with them.
-pub spec fn binds(primer: [Code], strand: Strand, bases: [u8]) -> Bool {
-  bases.size == primer.size and every at, code in primer {
-    match strand {
-      :forward => code.bases.bytes.has(bases[at])
-      :reverse => code.bases.bytes.has(partner(bases[bases.size - 1 - at]))
-    }
-  }
-}
-
-// An ambiguity code or an X in a template matches nothing, not even a primer's N.
-pub proof fn only_plain_bases_bind(primer: [Code], strand: Strand, bases: [u8]) {
-  require binds(primer, strand, bases)
-  claim every base in bases { base is 'A' | 'C' | 'G' | 'T' }
-}
 
 pub spec fn Needle.belongs_to(self, panel: Panel) -> Bool {
   panel.primers.get(@primer) is some(primer) and binds(primer.codes, @strand, @bases)

@@ -1,7 +1,7 @@
 // Pairs up a template's binding sites into products.
-import ./needles { binds }
+import ./binding { binds, upper_case }
 import ./panel { Panel }
-import ./sites { Site, Sites, upper_case }
+import ./sites { Site, Sites }
 
 // The sizes that are reported, including both ends.
 pub data Window { min: Size, max: Size } where min <= max

@@ -2,13 +2,12 @@
 part proofs/sites
 
 import extra/multi_search
-import ./needles { Needle, Strand, binds }
+import ./binding { Strand, binds, upper_case }
+import ./needles { Needle }
 import ./panel { Panel }
 
 // `start` counts from 0, and `end` is just past the last base. `primer` is an index.
 pub data Site { start: Size, end: Size, primer: Int } where start < end
-
-pub spec fn upper_case(letters: [u8]) -> [u8] { letters.map(letter => letter.upper_ascii()) }
 
 // Whether the site's primer really binds the template there, on this strand.
 pub spec fn Site.is_real(self, strand: Strand, panel: Panel, template: [u8]) -> Bool {
