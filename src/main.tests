@@ -60,6 +60,16 @@ test "a primer that two pairs share makes each product once" with scenarios {
   })
 }
 
+test "tied rows put the shorter left site first, then the longer right one, then the later primer"
+    with scenarios {
+  with_primers("p AAC GGA\nq AAY GG\nr AA GGR", () => {
+    expect rows(">t\nAACTCC").map(row => row.words().list().last_items(2).join(" ")) == [
+      "r.F r.R", "r.F p.R", "r.F q.R", "q.F r.R", "q.F p.R", "q.F q.R", "p.F r.R", "p.F p.R",
+      "p.F q.R",
+    ]
+  })
+}
+
 // Returns the rows of the pair table, with one space between cells.
 fn verdicts_on(templates: Str) -> List<Text> {
   result = run_command("primers -", input: templates)

@@ -33,16 +33,24 @@ pub type Sites {
     every j in 0..i { @reverse[j].end <= @reverse[i].end }
   }
 
+// Keeps one of each site. Their order becomes that of the rows, so it mustn't depend on how they
+// were found. Ties go as the searcher reports whole primers: the one that's listed last is first.
 pub fn Sites.new(
   take forward: List<Site>,
   take reverse: List<Site>,
   hits: ProofOnly<List<Hit>>,
 ) -> Sites {
-  claim is_permutation(result.forward, old forward), is_permutation(result.reverse, old reverse)
+  claim every site: Site {
+    result.forward.count_of(site) == Int((old forward).has(site))
+      and result.reverse.count_of(site) == Int((old reverse).has(site))
+  }
+
   claim result.hits == hits
 
-  forward.sort_by_int(site => site.start)
-  reverse.sort_by_int(site => site.end)
+  forward.sort_by(site => (site.start, site.end, -site.primer))
+  forward.dedup()
+  reverse.sort_by(site => (site.end, site.start, -site.primer))
+  reverse.dedup()
   Sites { forward, reverse, hits }
 }
 
