@@ -4,6 +4,24 @@ import ./dna { Code }
 // Whether a site reads as its primer, or as the primer's reverse complement.
 pub type Strand = forward | reverse
 
+// Returns what a template reads as where it matches the primer on this strand.
+pub fn Strand.pattern(self, primer: [Code]) -> List<Code> {
+  claim every bases: List<u8> { dna.stands_for(result, bases) == binds(primer, self, bases) } by {
+    if self is :reverse { opposite_strand_binds(primer, result, bases) }
+  }
+
+  match self {
+    :forward => copy primer
+    :reverse => dna.reverse_complement(primer)
+  }
+}
+
+proof fn opposite_strand_binds(primer: [Code], opposite: [Code], bases: [u8]) {
+  require opposite.size == primer.size
+  require every at in 0..primer.size { opposite[at] == primer[primer.size - 1 - at].complement() }
+  claim dna.stands_for(opposite, bases) == binds(primer, :reverse, bases)
+}
+
 pub type MismatchLimit = Int where 0 <= it <= 3, "has to be from 0 to 3"
 pub type LetterCount = Int where it >= 0, "has to be 0 or more"
 

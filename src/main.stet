@@ -2,6 +2,7 @@
 import cli
 import io
 import system
+import ./binding { Tolerance }
 import ./dna
 import ./fasta { Template }
 import ./invalid { Invalid }
@@ -66,7 +67,7 @@ fn run(options: Options) {
   claim before dna.expand(codes) { dna.degeneracy(codes) <= options.max_expansions }
 
   tube = read_panel(options.primers, options.max_expansions)
-  finder = Finder.compile(tube)
+  finder = Finder.compile(tube, Tolerance { mismatches: 0, exact_end: 3 })
     else fail Failure.bad_input("the primers stand for too many sequences to search for at once")
   window = Window { min: options.min_size, max: options.max_size }
   var predictor = Predictor(finder, window)

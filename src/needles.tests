@@ -1,10 +1,16 @@
 import ./panel
 
 test "each primer is listed on both strands, even if it's its own reverse complement" {
-  listed = of_panel(panel.parse("p AAR AT", 2))
+  listed = of_panel(panel.parse("p AAR AT", 2), Tolerance { mismatches: 0, exact_end: 3 })
     .map(needle => "{needle.primer} {needle.strand.name} {needle.bases.utf8_lossy()}")
   expect listed == [
     "0 forward AAA", "0 forward AAG", "0 reverse CTT", "0 reverse TTT", "1 forward AT",
     "1 reverse AT",
   ]
+}
+
+test "with mismatches, each piece is listed, and a primer that's too short to cut isn't" {
+  listed = of_panel(panel.parse("p ACGGAT A", 1), Tolerance { mismatches: 1, exact_end: 3 })
+    .map(needle => "{needle.strand.name} {needle.offset} {needle.bases.utf8_lossy()}")
+  expect listed == ["forward 0 ACG", "forward 3 GAT", "reverse 0 ATC", "reverse 3 CGT"]
 }

@@ -1,6 +1,7 @@
 // Takes one template from its bases to its rows.
 part proofs/predict
 
+import ./binding { Tolerance }
 import ./fasta { Template }
 import ./panel { Panel }
 import ./products { Product, Window, makes_product }
@@ -19,6 +20,7 @@ pub type Predictor {
 pub fn Predictor.new(finder: Finder, window: Window) -> Predictor {
   claim result.window == window,
     result.finder.panel == finder.panel,
+    result.finder.tolerance == finder.tolerance,
     result.tally.products.is_empty()
 
   Predictor { finder, window, tally: Tally(finder.panel) }
@@ -28,7 +30,8 @@ pub fn Predictor.new(finder: Finder, window: Window) -> Predictor {
 pub fn Predictor.add<E>(edit self, template: Template, print: fn([u8]) fails E) {
   // No row is made for a product that the template doesn't make, or with the wrong kind or pairs.
   claim before report.product_row(_, product, source, panel) {
-    product.is_real(panel, template.bases, old @window) and source.describes(product, panel.pairs)
+    product.is_real(panel, template.bases, old @window, old @finder.tolerance)
+      and source.describes(product, panel.pairs)
   }
 
   // Each product that it does make is counted once.
@@ -36,7 +39,7 @@ pub fn Predictor.add<E>(edit self, template: Template, print: fn([u8]) fails E) 
     every product: Product {
       @tally.products.count_of(product)
         == (old @tally.products).count_of(product)
-          + Int(product.is_real(@finder.panel, template.bases, @window))
+          + Int(product.is_real(@finder.panel, template.bases, @window, @finder.tolerance))
     }
   }
 
@@ -67,11 +70,13 @@ pub fn Predictor.add<E>(edit self, template: Template, print: fn([u8]) fails E) 
   }
 
   prove every product: Product {
-    if found.are_exact(@finder.panel, template.bases) {
+    if found.are_exact(@finder.panel, template.bases, @finder.tolerance) {
       products_from(found.forward, found.reverse, @window).count_of(product)
-        == Int(product.is_real(@finder.panel, template.bases, @window))
+        == Int(product.is_real(@finder.panel, template.bases, @window, @finder.tolerance))
     }
   } by {
-    exact_sites_give_exact_products(found, @finder.panel, template.bases, @window, product)
+    exact_sites_give_exact_products(
+      found, @finder.panel, template.bases, @window, @finder.tolerance, product,
+    )
   }
 }

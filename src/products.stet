@@ -1,5 +1,5 @@
 // Pairs up a template's binding sites into products.
-import ./binding { binds, upper_case }
+import ./binding { Tolerance }
 import ./panel { Panel }
 import ./sites { Site, Sites }
 
@@ -17,13 +17,19 @@ pub fn Product.length(self) -> Int {
 
 // Whether the left primer binds at the start, the right one binds the other strand at the end, the
 // two don't overlap, and the whole fits the window.
-pub spec fn Product.is_real(self, panel: Panel, template: [u8], window: Window) -> Bool {
+pub spec fn Product.is_real(
+  self,
+  panel: Panel,
+  template: [u8],
+  window: Window,
+  tolerance: Tolerance,
+) -> Bool {
   panel.primers.get(@left) is some(left)
     and panel.primers.get(@right) is some(right)
     and @start + left.codes.size + right.codes.size <= @end <= template.size
     and window.min <= @end - @start <= window.max
-    and binds(left.codes, :forward, upper_case(template[@start..@start + left.codes.size]))
-    and binds(right.codes, :reverse, upper_case(template[@end - right.codes.size..@end]))
+    and tolerance.admits(left.codes, :forward, template[@start..@start + left.codes.size])
+    and tolerance.admits(right.codes, :reverse, template[@end - right.codes.size..@end])
 }
 
 pub spec fn makes_product(forward: Site, reverse: Site, window: Window) -> Bool {

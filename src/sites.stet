@@ -1,8 +1,6 @@
 // Finds where primers bind, with one pass over a template for all of them and both strands.
-part proofs/sites
-
 import extra/multi_search
-import ./binding { Strand, binds, upper_case }
+import ./binding { Strand, Tolerance, upper_case }
 import ./needles { Needle }
 import ./panel { Panel }
 
@@ -10,10 +8,16 @@ import ./panel { Panel }
 pub data Site { start: Size, end: Size, primer: Int } where start < end
 
 // Whether the site's primer really binds the template there, on this strand.
-pub spec fn Site.is_real(self, strand: Strand, panel: Panel, template: [u8]) -> Bool {
+pub spec fn Site.is_real(
+  self,
+  strand: Strand,
+  panel: Panel,
+  template: [u8],
+  tolerance: Tolerance,
+) -> Bool {
   @end <= template.size
     and panel.primers.get(@primer) is some(primer)
-    and binds(primer.codes, strand, upper_case(template[@start..@end]))
+    and tolerance.admits(primer.codes, strand, template[@start..@end])
 }
 
 // What the searcher reports: the needle with this index ends here.
@@ -55,32 +59,40 @@ pub fn Sites.new(
 }
 
 // Whether these are all of the template's sites, each once and on its own strand, and nothing else.
-pub spec fn Sites.are_exact(self, panel: Panel, template: [u8]) -> Bool {
+pub spec fn Sites.are_exact(self, panel: Panel, template: [u8], tolerance: Tolerance) -> Bool {
   every site: Site {
-    @forward.count_of(site) == Int(site.is_real(:forward, panel, template))
-      and @reverse.count_of(site) == Int(site.is_real(:reverse, panel, template))
+    @forward.count_of(site) == Int(site.is_real(:forward, panel, template, tolerance))
+      and @reverse.count_of(site) == Int(site.is_real(:reverse, panel, template, tolerance))
   }
 }
 
-// `needles` is in the order of the searcher's.
+// `needles` is in the order of the searcher's. `short_primers` has the indexes of the primers that
+// have no needles, and so are tried at every place.
 pub type Finder {
   pub readonly panel: read Panel,
+  pub readonly tolerance: Tolerance,
   searcher: multi_search.Searcher,
   needles: List<Needle>,
+  short_primers: List<Int>,
 }
-  claim every needle: Needle { @needles.count_of(needle) == Int(needle.belongs_to(@panel)) }
 
 // Returns none if the primers expand to more than the searcher can hold.
-pub fn Finder.compile(panel: Panel) -> Finder? {
-  claim if result is some(finder) { finder.panel == panel }
+pub fn Finder.compile(panel: Panel, tolerance: Tolerance) -> Finder? {
+  claim if result is some(finder) { finder.panel == panel and finder.tolerance == tolerance }
 
-  listed = needles.of_panel(panel)
+  listed = needles.of_panel(panel, tolerance)
   searcher = try multi_search.compile(
     listed.map(needle => needle.bases[..]),
     :overlapping,
     ignore_case: true,
   )
-  Finder { panel, searcher, needles: listed }
+
+  var short_primers = List<Int>()
+  for index, primer in panel.primers {
+    if needles.is_too_short(primer.codes, tolerance) { short_primers.push(index) }
+  }
+
+  Finder { panel, tolerance, searcher, needles: listed, short_primers }
 }
 
 spec fn Hit.is_real(self, listed: [Needle], template: [u8]) -> Bool {
@@ -89,21 +101,15 @@ spec fn Hit.is_real(self, listed: [Needle], template: [u8]) -> Bool {
     and upper_case(template[@end - needle.bases.size..@end]) == needle.bases
 }
 
-// Whether the searcher reported each occurrence of each needle once, and nothing else.
-// extra/multi_search promises this, but doesn't prove it for overlapping matches.
+// Whether the searcher reported each occurrence of each needle. extra/multi_search promises this,
+// but doesn't prove it for overlapping matches.
 pub spec fn Finder.searched_well(self, template: [u8], hits: [Hit]) -> Bool {
-  every hit: Hit { hits.count_of(hit) == Int(hit.is_real(@needles, template)) }
+  every hit: Hit {
+    if hit.is_real(@needles, template) { hits.has(hit) }
+  }
 }
 
-spec fn Hit.gives(self, site: Site, strand: Strand, listed: [Needle]) -> Bool {
-  listed.get(@needle) is some(needle)
-    and needle.primer == site.primer
-    and needle.strand == strand
-    and @end == site.end
-    and needle.bases.size == site.end - site.start
-}
-
-// Turns each hit into a site as it's reported, so that the hits never take up memory.
+// Checks each hit as it's reported, so that the hits never take up memory.
 type Collector {
   finder: read Finder,
   template: [u8],
@@ -111,41 +117,56 @@ type Collector {
   reverse: List<Site> = [],
   hits: ProofOnly<List<Hit>> = proof_only([]),
 }
-  claim every site: Site {
-    @forward.count_of(site) == @hits.count(hit => hit.gives(site, :forward, @finder.needles))
-      and @reverse.count_of(site) == @hits.count(hit => hit.gives(site, :reverse, @finder.needles))
-  }
-  claim every site in @forward { site.is_real(:forward, @finder.panel, @template) }
-  claim every site in @reverse { site.is_real(:reverse, @finder.panel, @template) }
 
 fn Collector.add(edit self, hit: Hit) {
   claim @hits == old @hits + [hit]
 
   needle = @finder.needles[hit.needle]
-  site = Site { start: hit.end - needle.bases.size, end: hit.end, primer: needle.primer }
-  if not @template[site.start..site.end].equals_no_case_ascii(needle.bases) {
+  start = hit.end - needle.bases.size - needle.offset
+  if @finder.tolerance.mismatches > 0 {
+    @try_place(start, needle.primer, needle.strand)
+  } else if @template[start..hit.end].equals_no_case_ascii(needle.bases) {
+    @keep(Site { start, end: hit.end, primer: needle.primer }, needle.strand)
+  } else {
     panic("the searcher reported a needle that isn't there")
-  }
-
-  proof matching_site_is_real(site, hit.needle, @finder, @template)
-  match needle.strand {
-    :forward => @forward.push(site)
-    :reverse => @reverse.push(site)
   }
 
   @hits = proof_only(@hits + [hit])
 }
 
+// Keeps the site that starts here, if there is one. The place may be partly outside the template.
+fn Collector.try_place(edit self, start: Int, primer: Int, strand: Strand) {
+  codes = @finder.panel.primers[primer].codes
+  end = start + codes.size
+  if @template.slice(start, end) is some(letters)
+      and @finder.tolerance.accepts(codes, strand, letters) {
+    @keep(Site { start, end, primer }, strand)
+  }
+}
+
+fn Collector.keep(edit self, site: Site, strand: Strand) {
+  match strand {
+    :forward => @forward.push(site)
+    :reverse => @reverse.push(site)
+  }
+}
+
 pub fn Finder.find(self, bases: [u8]) -> Sites {
   // Each place where a primer binds is found once, on the right strand, and no other place is.
-  claim if @searched_well(bases, result.hits) { result.are_exact(@panel, bases) }
+  claim if @searched_well(bases, result.hits) { result.are_exact(@panel, bases, @tolerance) }
 
   // Even if the searcher is wrong, no site is false. Each hit is checked at run time.
-  claim every site in result.forward { site.is_real(:forward, @panel, bases) }
-  claim every site in result.reverse { site.is_real(:reverse, @panel, bases) }
+  claim every site in result.forward { site.is_real(:forward, @panel, bases, @tolerance) }
+  claim every site in result.reverse { site.is_real(:reverse, @panel, bases, @tolerance) }
 
   var collector = Collector { finder: self, template: bases }
   @searcher.each_end(bases, (end, needle) => collector.add(Hit { end, needle }))
-  proof sites_follow_from_hits(collector)
+  for primer in @short_primers {
+    for start in 0..bases.size {
+      collector.try_place(start, primer, :forward)
+      collector.try_place(start, primer, :reverse)
+    }
+  }
+
   Sites(take collector.forward, take collector.reverse, collector.hits)
 }

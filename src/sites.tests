@@ -1,11 +1,18 @@
 import random
+import ./binding { MismatchLimit }
 import ./panel
 
 // Lists the forward sites and then the reverse ones, each as PRIMER:START-END.
-fn found(primers: [Str], bases: Str) -> (Text, Text) {
+fn found(
+  primers: [Str],
+  bases: Str,
+  mismatches: MismatchLimit = 0,
+  exact_end: Size = 0,
+) -> (Text, Text) {
   lines = primers.map(letters => "{letters} {letters} {letters}")
   tube = panel.parse(lines.join("\n"), 4096)
-  finder = Finder.compile(tube) else panic("the primers are small")
+  finder =
+    Finder.compile(tube, Tolerance { mismatches, exact_end }) else panic("the primers are small")
   sites = finder.find(bases)
   (describe(sites.forward), describe(sites.reverse))
 }
@@ -37,6 +44,30 @@ test "an ambiguity code matches concrete bases only" {
   expect found(["ANC"], "ANC") == ("", "")
 }
 
+test "a site is found once, whichever of its letters mismatch, unless they're in the exact end" {
+  at = each(0..8)
+  (top, bottom) = ("AACGGTCA", "TGACCGTT")
+  expected = if at < 6 { "0:0-8" } else { "" }
+  mismatches = each(1..=3)
+  expect found([top], top[..at] + "N" + top[at + 1..], mismatches, 2) == (expected, "")
+  expect found([top], bottom[..7 - at] + "N" + bottom[8 - at..], mismatches, 2) == ("", expected)
+}
+
+test "a site can't hang over an end of the template" {
+  template = each("ACGGTCA", "AACGGTC", "GACCGTT", "TGACCGT")
+  expect found(["AACGGTCA"], template, 3) == ("", "")
+}
+
+test "an ambiguous primer has one site at a place, however many of its sequences come close" {
+  expect found(["ANRCGY"], "ATTCGC", 2) == ("0:0-6", "")
+}
+
+test "a primer whose letters may all mismatch binds everywhere" {
+  expect found(["AC"], "NXG", 2) == ("0:0-2 0:1-3", "0:0-2 0:1-3")
+  expect found(["AC"], "NCGN", 2, 1) == ("0:0-2", "0:2-4")
+  expect found(["ACG"], "NN", 3) == ("", "")
+}
+
 test "each site is kept once, in an order that doesn't depend on how it was found" {
   (early, short, later_primer, long) = (
     Site { start: 0, end: 5, primer: 2 },
@@ -66,8 +97,9 @@ test "the searcher reports each occurrence of each needle once" (seed: u64) {
   }
 
   tube = panel.parse(primers, 4096)
-  finder = Finder.compile(tube) else panic("the primers are small")
   template = draw(edit rng, letters + letters.lower_ascii(), 200)
+  tolerance = Tolerance { mismatches: each(0, 1 + rng.below(3)), exact_end: 0 }
+  finder = Finder.compile(tube, tolerance) else panic("the primers are small")
   upper = template.upper_ascii()
 
   var reported = List<(Int, Int)>(), expected = List<(Int, Int)>()

@@ -74,14 +74,15 @@ proof fn exact_sites_give_exact_products(
   panel: Panel,
   template: [u8],
   window: Window,
+  tolerance: Tolerance,
   product: Product,
 ) {
-  require found.are_exact(panel, template)
+  require found.are_exact(panel, template, tolerance)
   claim products_from(found.forward, found.reverse, window).count_of(product)
-    == Int(product.is_real(panel, template, window))
+    == Int(product.is_real(panel, template, window, tolerance))
 
-  prove every site in found.forward { site.is_real(:forward, panel, template) }
-  prove every site in found.reverse { site.is_real(:reverse, panel, template) }
+  prove every site in found.forward { site.is_real(:forward, panel, template, tolerance) }
+  prove every site in found.reverse { site.is_real(:reverse, panel, template, tolerance) }
 
   if panel.primers.get(product.left) is some(first)
       and panel.primers.get(product.right) is some(second)
