@@ -2,7 +2,7 @@
 import cli
 import io
 import system
-import ./binding { Tolerance }
+import ./binding { LetterCount, MismatchLimit, Tolerance }
 import ./dna
 import ./fasta { Template }
 import ./invalid { Invalid }
@@ -19,6 +19,8 @@ data Options {
   min_size: Size = 1,  // the shortest product to report, in bases
   max_size: Size = 5000,  // the longest product to report, in bases
   max_expansions: Positive = 4096,  // how many sequences an ambiguous primer may stand for
+  mismatches: MismatchLimit = 0,  // how many letters of each primer may mismatch, up to 3
+  exact_end: LetterCount = 3,  // how many letters at each primer's 3' end must match regardless
   full_names: Bool,  // name each template by its whole header, and not just the first word
 } where min_size <= max_size, "--min-size is above --max-size"
 
@@ -67,14 +69,15 @@ fn run(options: Options) {
   claim before dna.expand(codes) { dna.degeneracy(codes) <= options.max_expansions }
 
   tube = read_panel(options.primers, options.max_expansions)
-  finder = Finder.compile(tube, Tolerance { mismatches: 0, exact_end: 3 })
+  tolerance = Tolerance { mismatches: options.mismatches, exact_end: options.exact_end }
+  finder = Finder.compile(tube, tolerance)
     else fail Failure.bad_input("the primers stand for too many sequences to search for at once")
   window = Window { min: options.min_size, max: options.max_size }
   var predictor = Predictor(finder, window)
 
   io.with_stdout(print => {
     reader = open_templates(options.templates)
-    print(report.product_header)
+    print(report.product_header(tolerance))
     each_template(reader, options.full_names, template => {
       predictor.add(template, print) catch e { fail lost_output(e) }
     })

@@ -4,7 +4,7 @@ part proofs/predict
 import ./binding { Tolerance }
 import ./fasta { Template }
 import ./panel { Panel }
-import ./products { Product, Window, makes_product }
+import ./products { Mismatches, Product, Window, makes_product }
 import ./report
 import ./sites { Finder, Site, Sites }
 import ./verdicts { Tally }
@@ -29,9 +29,18 @@ pub fn Predictor.new(finder: Finder, window: Window) -> Predictor {
 // Counts each of the template's products, and prints its row.
 pub fn Predictor.add<E>(edit self, template: Template, print: fn([u8]) fails E) {
   // No row is made for a product that the template doesn't make, or with the wrong kind or pairs.
-  claim before report.product_row(_, product, source, panel) {
+  claim before report.product_row(_, product, source, panel, _) {
     product.is_real(panel, template.bases, old @window, old @finder.tolerance)
       and source.describes(product, panel.pairs)
+  }
+
+  // If mismatches are allowed, each row lists exactly the positions that mismatch.
+  claim before report.product_row(_, product, _, panel, mismatches) {
+    if mismatches is some(listed) {
+      old @finder.tolerance.mismatches > 0 and listed.are_for(product, panel, template.bases)
+    } else {
+      old @finder.tolerance.mismatches == 0
+    }
   }
 
   // Each product that it does make is counted once.
@@ -44,7 +53,7 @@ pub fn Predictor.add<E>(edit self, template: Template, print: fn([u8]) fails E) 
   }
 
   // There's a row for each product that's counted, and it has this template's name.
-  claim before report.product_row(name, product, _, _) {
+  claim before report.product_row(name, product, _, _, _) {
     name == template.name and last Tally.add(_, counted) returned _ and counted == product
   }
 
@@ -64,8 +73,14 @@ pub fn Predictor.add<E>(edit self, template: Template, print: fn([u8]) fails E) 
       invariant @tally.products == earlier + batch[..at]
       invariant report.product_row.calls.size == @tally.products.size - old @tally.products.size
 
+      mismatches: Mismatches? = if @finder.tolerance.mismatches > 0 {
+        product.mismatches(@finder.panel, template.bases)
+      } else {
+        none
+      }
+
       source = @tally.add(product)
-      print(report.product_row(template.name, product, source, @tally.panel))
+      print(report.product_row(template.name, product, source, @tally.panel, mismatches))
     }
   }
 

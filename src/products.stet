@@ -1,5 +1,5 @@
 // Pairs up a template's binding sites into products.
-import ./binding { Tolerance }
+import ./binding { Tolerance, mismatched }
 import ./panel { Panel }
 import ./sites { Site, Sites }
 
@@ -30,6 +30,30 @@ pub spec fn Product.is_real(
     and window.min <= @end - @start <= window.max
     and tolerance.admits(left.codes, :forward, template[@start..@start + left.codes.size])
     and tolerance.admits(right.codes, :reverse, template[@end - right.codes.size..@end])
+}
+
+// Which letters of each of a product's primers mismatch, counting from 1 at the primer's 3' end.
+pub data Mismatches { left: List<Int>, right: List<Int> }
+
+pub fn Mismatches.total(self) -> Int { @left.size + @right.size }
+
+// Whether these are exactly the positions that mismatch, in rising order.
+pub spec fn Mismatches.are_for(self, product: Product, panel: Panel, template: [u8]) -> Bool {
+  Product { start, end, .. } = product
+  panel.primers.get(product.left) is some(left)
+    and panel.primers.get(product.right) is some(right)
+    and start + left.codes.size + right.codes.size <= end <= template.size
+    and @left == mismatched(left.codes, :forward, template[start..start + left.codes.size])
+    and @right == mismatched(right.codes, :reverse, template[end - right.codes.size..end])
+}
+
+pub fn Product.mismatches(self, panel: Panel, template: [u8]) -> Mismatches {
+  left = panel.primers[@left].codes
+  right = panel.primers[@right].codes
+  Mismatches {
+    left: binding.mismatch_positions(left, :forward, template[@start..@start + left.size]),
+    right: binding.mismatch_positions(right, :reverse, template[@end - right.size..@end]),
+  }
 }
 
 pub spec fn makes_product(forward: Site, reverse: Site, window: Window) -> Bool {

@@ -1,19 +1,39 @@
 // The text that the command prints.
 import unicode
+import ./binding { Tolerance }
 import ./kinds { Source }
 import ./panel { Panel }
-import ./products { Product }
+import ./products { Mismatches, Product }
 import ./verdicts { Tally }
 
-pub const product_header = "template\tstart\tend\tlength\tkind\tpair\tleft\tright\n"
+pub fn product_header(tolerance: Tolerance) -> Text {
+  more = if tolerance.mismatches > 0 { "\tmismatches\tleft_positions\tright_positions" } else { "" }
+  "template\tstart\tend\tlength\tkind\tpair\tleft\tright{more}\n"
+}
 
-pub fn product_row(template: Str, product: Product, source: Source, panel: Panel) -> Text {
+// `mismatches` is none if the run allows none, and then the row has no columns for them.
+pub fn product_row(
+  template: Str,
+  product: Product,
+  source: Source,
+  panel: Panel,
+  mismatches: Mismatches?,
+) -> Text {
   names = source.pairs.map(index => panel.pairs[index].name)
   pairs = if names.is_empty() { "-" } else { names.join(",") }
   left = panel.primers[product.left].name
   right = panel.primers[product.right].name
   place = "{template}\t{product.start}\t{product.end}\t{product.length()}"
-  "{place}\t{source.kind.label}\t{pairs}\t{left}\t{right}\n"
+  more = if mismatches is some(found) { mismatch_columns(found) } else { "" }
+  "{place}\t{source.kind.label}\t{pairs}\t{left}\t{right}{more}\n"
+}
+
+fn mismatch_columns(mismatches: Mismatches) -> Text {
+  "\t{mismatches.total()}\t{position_list(mismatches.left)}\t{position_list(mismatches.right)}"
+}
+
+fn position_list(positions: [Int]) -> Text {
+  if positions.is_empty() { "-" } else { positions.map(position => "{position}").join(",") }
 }
 
 pub fn pair_table(tally: Tally) -> Text {

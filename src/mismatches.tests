@@ -1,0 +1,115 @@
+// These tests run the real main with --mismatches.
+import server/scenarios { run_command }
+import ./main
+
+const m13 = "m13 GTAAAACGACGGCCAGT CAGGAAACAGCTATGAC\n"
+const t7 = "t7 TAATACGACTCACTATAGGG GCTAGTTATTGCTCAGCGG\n"
+const v4 = "v4 GTGYCAGCMGCCGCGGTAA GGACTACNVGGGTWTCTAAT\n"
+const exact_header = "template\tstart\tend\tlength\tkind\tpair\tleft\tright"
+
+// The lines below each header, with one space between cells.
+data Outcome { rows: List<Text> = [] }
+
+fn predict(primers: Str, templates: Str, options: Str) -> Outcome {
+  var outcome = Outcome {}
+  scenarios.run(main.main, autostart: false, files: [("primers", primers)], () => {
+    result = run_command("{options} primers -", input: templates)
+    expect result.exit_code == 0
+    rows = result.stdout.lines()
+    expect rows[0] == "{exact_header}\tmismatches\tleft_positions\tright_positions"
+    expect rows.all(row => row.split('\t').count() == 11)
+    outcome.rows = rows[1..].map(row => row.replace("\t", " "))
+  })
+
+  outcome
+}
+
+test "a product with a mismatch is shown, with its position" with scenarios {
+  templates = ">clone1\nCCGGAAAACGACGGCCAGTTTTTTGTCATAGCTGTTTCCTGGG\n"
+  outcome = predict(m13, templates, "--mismatches 1")
+  expect outcome.rows == ["clone1 2 41 39 pair m13 m13.F m13.R 1 16 -"]
+}
+
+test "by default, the three letters at each primer's 3' end have to match" with scenarios {
+  templates = ">f3\nCCGTAAAACGACGGCCCGTTTTTTGTCATAGCTGTTTCCTGGG\n"
+    + ">f4\nCCGTAAAACGACGGCAAGTTTTTTGTCATAGCTGTTTCCTGGG\n"
+    + ">r3\nCCGTAAAACGACGGCCAGTTTTTTGTAATAGCTGTTTCCTGGG\n"
+    + ">r4\nCCGTAAAACGACGGCCAGTTTTTTGTCCTAGCTGTTTCCTGGG\n"
+    + ">flipped\ncccaggaaacagctctgacaaaaaactggccgtcgttttaagg\n"
+  outcome = predict(m13, templates, "--mismatches 1")
+  expect outcome.rows == [
+    "f4 2 41 39 pair m13 m13.F m13.R 1 4 -",
+    "r4 2 41 39 pair m13 m13.F m13.R 1 - 4",
+    "flipped 2 41 39 pair m13 m13.R m13.F 2 5 17",
+  ]
+}
+
+test "the limit is for each primer, and a site has no gaps" with scenarios {
+  templates = ">two_each\nCCGTAAAACTCCGGCCAGTTTTTTTTCATAGCTGTTTCCTTGG\n"
+    + ">three_left\nCCGTAAAACTCCGTCCAGTTTTTTGTCATAGCTGTTTCCTGGG\n"
+    + ">gap\nCCGTAAAACGAGGCCAGTTTTTTGTCATAGCTGTTTCCTGGG\n"
+  outcome = predict(m13, templates, "--mismatches 2 --exact-end 0")
+  expect outcome.rows == ["two_each 2 41 39 pair m13 m13.F m13.R 4 9,10 1,17"]
+}
+
+test "mismatches don't count toward the expansion limit" with scenarios {
+  templates = ">exact\nCCGTGCCAGCAGCCGCGGTAATTTTTATTAGATACCCTGGTAGTCCGG\n"
+    + ">variant\nCCGTGCCAGCGGCCGCGGTAATTTTTATTAGAGACCCAGGTAGTCTGG\n"
+  outcome = predict(v4, templates, "--mismatches 3 --max-expansions 24")
+  expect outcome.rows
+    == ["exact 2 46 44 pair v4 v4.F v4.R 0 - -", "variant 2 46 44 pair v4 v4.F v4.R 4 11 7,12,20"]
+}
+
+test "a template's ambiguity codes mismatch, and a site can't hang over its ends" with scenarios {
+  templates = ">read 1\nCCGTAAAACNACGGCCAGTTTTTTGTCATAGRTGTTTCCTGGG\n"
+    + ">read 2\nCCGTAAAACGACGGCCANTTTTTTGTCATAGCTGTTTCCTGGG\n"
+    + ">read 3\nTAAAACGACGGCCAGTTTTTTGTCATAGCTGTTTCCTGGG\n"
+    + ">read 4\nCCGTAAAACGACGGCCAGTTTTTTGTCATAGCTGTTTCCT\n"
+  outcome = predict(m13, templates, "--mismatches 1 --full-names")
+  expect outcome.rows == ["read 1 2 41 39 pair m13 m13.F m13.R 2 10 8"]
+}
+
+test "sites with mismatches make self and cross products too" with scenarios {
+  templates = ">clone\nCCGTAAAACGACGGCCAGTTTTTTGTCATAGCTGTTTCCTGGG\n"
+    + ">inverted\nCCGTAAAACGACGGCCAGTTTTTTACTGGACGTCGGTTTACGG\n"
+    + ">mixed\nCCGAATACGACTCACTATAGGGTTTTTGTCATAGCTGTTTCCTGGG\n"
+    + ">blocked\nCCTAATACGACTCACTAGAGGGTTTTTCCGCTGAGCAATAACTAGCGG\n"
+  outcome = predict(m13 + t7, templates, "--mismatches 2 --exact-end 5")
+  expect outcome.rows == [
+    "clone 2 41 39 pair m13 m13.F m13.R 0 - -",
+    "inverted 2 41 39 self m13 m13.F m13.F 2 - 6,12",
+    "mixed 2 44 42 cross - t7.F m13.R 1 20 -",
+  ]
+}
+
+test "with no mismatches allowed, the output is as it is without the options" with scenarios {
+  templates = ">clone1\nCCGGAAAACGACGGCCAGTTTTTTGTCATAGCTGTTTCCTGGG\n"
+    + ">clone2\nCCGTAAAACGACGGCCAGTTTTTTGTCATAGCTGTTTCCTGGG\n"
+  scenarios.run(main.main, autostart: false, files: [("primers", m13)], () => {
+    result = run_command("--mismatches 0 --exact-end 0 primers -", input: templates)
+    expect result == run_command("primers -", input: templates)
+    expect result.exit_code == 0
+    expect result.stdout == "{exact_header}\nclone2\t2\t41\t39\tpair\tm13\tm13.F\tm13.R\n"
+    expect result.stderr == "pair  products  self  cross  flags\nm13          1     0      0  ok\n"
+  })
+}
+
+test "an exact end of any length is accepted" with scenarios {
+  options = "--mismatches 3 --exact-end {each(4, Int.max_value())}"
+  expect predict("p AACG CAGA", ">t\nAACGTCTG\n>u\nCACGTCTG", options).rows
+    == ["t 0 8 8 pair p p.F p.R 0 - -"]
+}
+
+test "any other value is a wrong option" with scenarios {
+  (option, value) = each(
+    ("--mismatches", "4"),
+    ("--mismatches", "-1"),
+    ("--mismatches", "1.5"),
+    ("--exact-end", "-1"),
+    ("--exact-end", "all"),
+  )
+  scenarios.run(main.main, autostart: false, files: [("primers", m13)], () => {
+    result = run_command("{option} {value} primers -", input: ">t\nACGT")
+    expect result.exit_code == 2 and result.stdout == "" and result.stderr.contains(option)
+  })
+}
