@@ -28,6 +28,9 @@ pub type LetterCount = Int where it >= 0, "has to be 0 or more"
 // How many of a primer's letters may mismatch, and how many at its 3' end have to match regardless.
 pub data Tolerance { mismatches: MismatchLimit, exact_end: LetterCount }
 
+// The limits of a run without `--mismatches`.
+pub spec fn Tolerance.exact(self) -> Tolerance { Tolerance { ..self, mismatches: 0 } }
+
 pub spec fn upper_case(letters: [u8]) -> [u8] { letters.map(letter => letter.upper_ascii()) }
 
 // The base that pairs with this one. Any other letter pairs with nothing.

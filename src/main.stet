@@ -62,7 +62,7 @@ fn lost_output(error: io.Error) -> Failure { :write_failed("the output is incomp
 fn run(options: Options) {
   // A run doesn't succeed unless its verdicts were written.
   claim if succeeds {
-    any report.pair_table(_) returned verdicts { Stderr.write(verdicts.bytes) returned :done }
+    any report.pair_table(_, _) returned verdicts { Stderr.write(verdicts.bytes) returned :done }
   }
 
   // Nothing that's over the user's limit is ever expanded.
@@ -85,7 +85,7 @@ fn run(options: Options) {
     fail lost_output(e)
   }
 
-  print_verdicts(report.pair_table(predictor.tally))
+  print_verdicts(report.pair_table(predictor.tally, tolerance))
 }
 
 // The verdicts are output too, and `io.print_error` wouldn't say if they were lost.

@@ -8,7 +8,7 @@ const v4 = "v4 GTGYCAGCMGCCGCGGTAA GGACTACNVGGGTWTCTAAT\n"
 const exact_header = "template\tstart\tend\tlength\tkind\tpair\tleft\tright"
 
 // The lines below each header, with one space between cells.
-data Outcome { rows: List<Text> = [] }
+data Outcome { rows: List<Text> = [], verdicts: List<Text> = [] }
 
 fn predict(primers: Str, templates: Str, options: Str) -> Outcome {
   var outcome = Outcome {}
@@ -19,6 +19,9 @@ fn predict(primers: Str, templates: Str, options: Str) -> Outcome {
     expect rows[0] == "{exact_header}\tmismatches\tleft_positions\tright_positions"
     expect rows.all(row => row.split('\t').count() == 11)
     outcome.rows = rows[1..].map(row => row.replace("\t", " "))
+    verdicts = result.stderr.lines().map(line => line.words().list().join(" "))
+    expect verdicts[0] == "pair products exact self cross flags"
+    outcome.verdicts = copy verdicts[1..]
   })
 
   outcome
@@ -28,6 +31,7 @@ test "a product with a mismatch is shown, with its position" with scenarios {
   templates = ">clone1\nCCGGAAAACGACGGCCAGTTTTTTGTCATAGCTGTTTCCTGGG\n"
   outcome = predict(m13, templates, "--mismatches 1")
   expect outcome.rows == ["clone1 2 41 39 pair m13 m13.F m13.R 1 16 -"]
+  expect outcome.verdicts == ["m13 1 0 0 0 no-exact-product"]
 }
 
 test "by default, the three letters at each primer's 3' end have to match" with scenarios {
@@ -42,6 +46,7 @@ test "by default, the three letters at each primer's 3' end have to match" with 
     "r4 2 41 39 pair m13 m13.F m13.R 1 - 4",
     "flipped 2 41 39 pair m13 m13.R m13.F 2 5 17",
   ]
+  expect outcome.verdicts == ["m13 3 0 0 0 no-exact-product,multiple-products"]
 }
 
 test "the limit is for each primer, and a site has no gaps" with scenarios {
@@ -50,6 +55,7 @@ test "the limit is for each primer, and a site has no gaps" with scenarios {
     + ">gap\nCCGTAAAACGAGGCCAGTTTTTTGTCATAGCTGTTTCCTGGG\n"
   outcome = predict(m13, templates, "--mismatches 2 --exact-end 0")
   expect outcome.rows == ["two_each 2 41 39 pair m13 m13.F m13.R 4 9,10 1,17"]
+  expect outcome.verdicts == ["m13 1 0 0 0 no-exact-product"]
 }
 
 test "mismatches don't count toward the expansion limit" with scenarios {
@@ -58,6 +64,7 @@ test "mismatches don't count toward the expansion limit" with scenarios {
   outcome = predict(v4, templates, "--mismatches 3 --max-expansions 24")
   expect outcome.rows
     == ["exact 2 46 44 pair v4 v4.F v4.R 0 - -", "variant 2 46 44 pair v4 v4.F v4.R 4 11 7,12,20"]
+  expect outcome.verdicts == ["v4 2 1 0 0 multiple-products"]
 }
 
 test "a template's ambiguity codes mismatch, and a site can't hang over its ends" with scenarios {
@@ -67,6 +74,7 @@ test "a template's ambiguity codes mismatch, and a site can't hang over its ends
     + ">read 4\nCCGTAAAACGACGGCCAGTTTTTTGTCATAGCTGTTTCCT\n"
   outcome = predict(m13, templates, "--mismatches 1 --full-names")
   expect outcome.rows == ["read 1 2 41 39 pair m13 m13.F m13.R 2 10 8"]
+  expect outcome.verdicts == ["m13 1 0 0 0 no-exact-product"]
 }
 
 test "sites with mismatches make self and cross products too" with scenarios {
@@ -80,6 +88,27 @@ test "sites with mismatches make self and cross products too" with scenarios {
     "inverted 2 41 39 self m13 m13.F m13.F 2 - 6,12",
     "mixed 2 44 42 cross - t7.F m13.R 1 20 -",
   ]
+  expect outcome.verdicts == [
+    "m13 2 1 1 1 multiple-products,self-priming,cross-priming",
+    "t7 0 0 0 1 no-product,cross-priming",
+  ]
+}
+
+test "a pair's exact products include its self products, and not its cross products"
+    with scenarios {
+  primers = "p AACGG CAGAC\nq ATTAC TATCA"
+  inexact = ">t\nCACGGGTCTG\n"
+  expect predict(primers, inexact + ">u\nAACGGCCGTT", "--mismatches 1").verdicts[0]
+    == "p 2 1 1 0 multiple-products,self-priming"
+  expect predict(primers, inexact + ">u\nAACGGTGATA", "--mismatches 1").verdicts[0]
+    == "p 1 0 0 1 no-exact-product,cross-priming"
+}
+
+test "a pair with one exact product is ok, in a table whose numbers line up" with scenarios {
+  scenarios.run(main.main, autostart: false, files: [("primers", "p AACGG CAGAC")], () => {
+    expect run_command("--mismatches 1 primers -", input: ">t\nAACGGGTCTG").stderr.lines()
+      == ["pair  products  exact  self  cross  flags", "p            1      1     0      0  ok"]
+  })
 }
 
 test "with no mismatches allowed, the output is as it is without the options" with scenarios {

@@ -21,7 +21,8 @@ pub fn Predictor.new(finder: Finder, window: Window) -> Predictor {
   claim result.window == window,
     result.finder.panel == finder.panel,
     result.finder.tolerance == finder.tolerance,
-    result.tally.products.is_empty()
+    result.tally.products.is_empty(),
+    result.tally.exact_products.is_empty()
 
   Predictor { finder, window, tally: Tally(finder.panel) }
 }
@@ -52,9 +53,19 @@ pub fn Predictor.add<E>(edit self, template: Template, print: fn([u8]) fails E) 
     }
   }
 
+  // It's counted as exact just when a run without mismatches would make it too.
+  claim before Tally.add(_, product, is_exact) {
+    is_exact == product.is_real(
+      old @finder.panel,
+      template.bases,
+      old @window,
+      (old @finder.tolerance).exact(),
+    )
+  }
+
   // There's a row for each product that's counted, and it has this template's name.
   claim before report.product_row(name, product, _, _, _) {
-    name == template.name and last Tally.add(_, counted) returned _ and counted == product
+    name == template.name and last Tally.add(_, counted, _) returned _ and counted == product
   }
 
   claim if succeeds {
@@ -79,7 +90,8 @@ pub fn Predictor.add<E>(edit self, template: Template, print: fn([u8]) fails E) 
         none
       }
 
-      source = @tally.add(product)
+      is_exact = if mismatches is some(listed) { listed.total() == 0 } else { true }
+      source = @tally.add(product, is_exact)
       print(report.product_row(template.name, product, source, @tally.panel, mismatches))
     }
   }

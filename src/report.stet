@@ -36,14 +36,30 @@ fn position_list(positions: [Int]) -> Text {
   if positions.is_empty() { "-" } else { positions.map(position => "{position}").join(",") }
 }
 
-pub fn pair_table(tally: Tally) -> Text {
+pub fn pair_table(tally: Tally, tolerance: Tolerance) -> Text {
   var rows: List<List<Text>> = [["pair", "products", "self", "cross", "flags"]]
+  has_exact = tolerance.mismatches > 0
+  if has_exact { rows[0].insert(2, "exact") }
   for index, pair in tally.panel.pairs {
     counts = tally.counts(index)
     labels = counts.flags().map(flag => flag.label)
     flags = if labels.is_empty() { "ok" } else { labels.join(",") }
-    rows.push([pair.name, "{counts.own()}", "{counts.self_primed}", "{counts.cross}", flags])
+    var row: List<Text> = [
+      pair.name,
+      "{counts.own()}",
+      "{counts.self_primed}",
+      "{counts.cross}",
+      flags,
+    ]
+    if has_exact { row.insert(2, "{counts.exact}") }
+    rows.push(row)
   }
 
-  unicode.format_table(rows, [:left, :right, :right, :right])
+  unicode.format_table(rows, [
+    :left,
+    :right,
+    :right,
+    :right,
+    if has_exact { :right } else { :left },
+  ])
 }

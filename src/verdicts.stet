@@ -6,14 +6,16 @@ import ./products { Product }
 // Has room for a Size for each of a pair's two primers.
 pub type Total = Int where 0 <= it <= 1 << 57
 
-// The products of each kind that one pair's primers take part in.
-pub data Counts { paired: Size, self_primed: Total, cross: Total }
+// The products of each kind that one pair's primers take part in. `exact` is how many of the
+// paired and self-primed ones have no mismatch.
+pub data Counts { paired: Size, self_primed: Total, cross: Total, exact: Int }
 
 // How many products the pair would make by itself.
 pub fn Counts.own(self) -> Int { @paired + @self_primed }
 
 pub table Flag | label: Str {
   no_product   | "no-product"
+  no_exact     | "no-exact-product"
   multiple     | "multiple-products"
   self_primed  | "self-priming"
   cross        | "cross-priming"
@@ -21,14 +23,16 @@ pub table Flag | label: Str {
 
 pub fn Counts.flags(self) -> List<Flag> {
   claim result.has(:no_product) == (@paired == 0 and @self_primed == 0)
+  claim result.has(:no_exact) == (@paired + @self_primed > 0 and @exact == 0)
   claim result.has(:multiple) == (@paired + @self_primed >= 2)
   claim result.has(:self_primed) == (@self_primed > 0), result.has(:cross) == (@cross > 0)
 
-  // Nobody orders an unflagged pair and gets anything but the one product of its two primers.
-  claim result.is_empty() == (@paired == 1 and @self_primed == 0 and @cross == 0)
+  // Nobody orders an unflagged pair and gets anything but the one exact product of its two primers.
+  claim result.is_empty() == (@paired == 1 and @self_primed == 0 and @cross == 0 and @exact != 0)
 
   var flags = List<Flag>()
   if @own() == 0 { flags.push(:no_product) }
+  if @own() > 0 and @exact == 0 { flags.push(:no_exact) }
   if @own() > 1 { flags.push(:multiple) }
   if @self_primed > 0 { flags.push(:self_primed) }
   if @cross > 0 { flags.push(:cross) }
@@ -48,6 +52,11 @@ spec fn Counts.are_for(self, pair: Pair, pairs: [Pair], products: [Product]) -> 
     and @cross == products.count(product => takes_part(pair, product) and is_cross(product, pairs))
 }
 
+// How many of the products have the pair's two primers, one at each end.
+spec fn paired_count(pair: Pair, products: [Product]) -> Int {
+  products.count(product => makes_alone(pair, product) and product.left != product.right)
+}
+
 // How many of the products have this primer at both ends.
 spec fn self_count(primer: Int, products: [Product]) -> Int {
   products.count(product => product.left == primer and product.right == primer)
@@ -60,47 +69,66 @@ spec fn cross_count(primer: Int, pairs: [Pair], products: [Product]) -> Int {
   )
 }
 
-// `products` is all that has been added. Self and cross products are counted by primer, since any
-// number of pairs may share one.
+// `products` is all that has been added, and `exact_products` is those with no mismatch. Self and
+// cross products are counted by primer, since any number of pairs may share one.
 pub type Tally {
   pub readonly panel: read Panel,
   paired_by_pair: List<Size>,
   self_by_primer: List<Size>,
   cross_by_primer: List<Size>,
+  exact_paired_by_pair: List<Size>,
+  exact_self_by_primer: List<Size>,
   pub readonly products: ProofOnly<List<Product>> = proof_only([]),
+  pub readonly exact_products: ProofOnly<List<Product>> = proof_only([]),
 }
   claim @paired_by_pair.size == @panel.pairs.size
   claim @self_by_primer.size == @panel.primers.size, @cross_by_primer.size == @panel.primers.size
   claim every index, count in @paired_by_pair {
-    count == @products.count(
-      product => makes_alone(@panel.pairs[index], product) and product.left != product.right
-    )
+    count == paired_count(@panel.pairs[index], @products)
   }
   claim every primer, count in @self_by_primer { count == self_count(primer, @products) }
   claim every primer, count in @cross_by_primer {
     count == cross_count(primer, @panel.pairs, @products)
   }
+  claim @exact_paired_by_pair.size == @panel.pairs.size
+  claim @exact_self_by_primer.size == @panel.primers.size
+  claim every index, count in @exact_paired_by_pair {
+    count == paired_count(@panel.pairs[index], @exact_products)
+  }
+  claim every primer, count in @exact_self_by_primer {
+    count == self_count(primer, @exact_products)
+  }
+  claim every product in @exact_products { @products.has(product) }
 
 pub fn Tally.new(panel: Panel) -> Tally {
-  claim result.panel == panel, result.products.is_empty()
+  claim result.panel == panel, result.products.is_empty(), result.exact_products.is_empty()
 
   Tally {
     panel,
     paired_by_pair: panel.pairs.map(_ => 0),
     self_by_primer: panel.primers.map(_ => 0),
     cross_by_primer: panel.primers.map(_ => 0),
+    exact_paired_by_pair: panel.pairs.map(_ => 0),
+    exact_self_by_primer: panel.primers.map(_ => 0),
   }
 }
 
 // Counts the product, and returns whose it is.
-pub fn Tally.add(edit self, product: Product) -> Source {
+pub fn Tally.add(edit self, product: Product, is_exact: Bool) -> Source {
   claim @products == old @products + [product]
+  claim @exact_products == old @exact_products + if is_exact { [product] } else { [] }
   claim result.describes(product, @panel.pairs)
 
   source = kinds.source_of(product, @panel)
   match source.kind {
-    :paired => count_each(edit @paired_by_pair, source.pairs)
-    :self_primed => @self_by_primer[product.left] += 1
+    :paired => {
+      count_each(edit @paired_by_pair, source.pairs)
+      if is_exact { count_each(edit @exact_paired_by_pair, source.pairs) }
+    }
+    :self_primed => {
+      @self_by_primer[product.left] += 1
+      if is_exact { @exact_self_by_primer[product.left] += 1 }
+    }
     :cross => {
       @cross_by_primer[product.left] += 1
       @cross_by_primer[product.right] += 1
@@ -114,6 +142,7 @@ pub fn Tally.add(edit self, product: Product) -> Source {
   }
 
   @products = proof_only(@products + [product])
+  @exact_products = proof_only(@exact_products + if is_exact { [product] } else { [] })
   source
 }
 
@@ -128,13 +157,17 @@ fn count_each(edit counts: List<Size>, indexes: [Int]) {
 pub fn Tally.counts(self, index: Int) -> Counts {
   require 0 <= index < @panel.pairs.size
   claim result.are_for(@panel.pairs[index], @panel.pairs, @products)
+  claim result.exact == @exact_products.count(product => makes_alone(@panel.pairs[index], product))
 
   pair = @panel.pairs[index]
   proof primers_add_up(@products, @panel.pairs, index)
+  proof primers_add_up(@exact_products, @panel.pairs, index)
+  proof own_products_split(@exact_products, pair)
   Counts {
     paired: @paired_by_pair[index],
     self_primed: total_for(pair, @self_by_primer),
     cross: total_for(pair, @cross_by_primer),
+    exact: @exact_paired_by_pair[index] + total_for(pair, @exact_self_by_primer),
   }
 }
 
@@ -168,13 +201,17 @@ pub proof fn flags_describe_the_products(tally: Tally, index: Int) {
   spec flags = tally.counts(index).flags()
   spec own = tally.products.filter(product => makes_alone(pair, product))
   claim flags.has(:no_product) == own.is_empty(), flags.has(:multiple) == (own.size > 1)
+  claim flags.has(:no_exact)
+    == (own.size > 0 and every product in own { not tally.exact_products.has(product) })
   claim flags.has(:self_primed) == any product in own { product.left == product.right }
   claim flags.has(:cross) == any product in tally.products {
     takes_part(pair, product) and is_cross(product, tally.panel.pairs)
   }
 
-  // Someone who orders an unflagged pair gets one band, which has both of its primers.
-  claim if flags.is_empty() { own.size == 1 and own[0].left != own[0].right }
+  // Someone who orders an unflagged pair gets one band, which is exact and has both of its primers.
+  claim if flags.is_empty() {
+    own.size == 1 and own[0].left != own[0].right and tally.exact_products.has(own[0])
+  }
 
   own_products_split(tally.products, pair)
 }
