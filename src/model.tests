@@ -10,19 +10,33 @@ const code_bases: List<Text> = [
 ]
 
 data Pair { name: Text, forward: Text, reverse: Text }
-data Product { template: Int, start: Int, end: Int, left: Text, right: Text }
+data Limits { min: Int, max: Int, mismatches: Int, exact_end: Int }
+
+data Product {
+  template: Int,
+  start: Int,
+  end: Int,
+  left: Text,
+  right: Text,
+  left_positions: List<Int>,
+  right_positions: List<Int>,
+}
+
+fn Product.mismatches(self) -> Int { @left_positions.size + @right_positions.size }
 
 fn bases_of(code: u8) -> Text { code_bases[code_letters.find(code) else panic("not a code")] }
 fn allows(code: u8, base: u8) -> Bool { bases_of(code).bytes.has(base) }
 
-// Whether the primer reads along `bases` from `at`.
-fn reads_at(primer: Str, bases: [u8], at: Int) -> Bool {
-  if at + primer.size > bases.size { return false }
+// If the primer reads along `bases` from `at`, within the limits, returns which letters mismatch.
+fn site_at(primer: Str, bases: [u8], at: Int, limits: Limits) -> List<Int>? {
+  if at + primer.size > bases.size { return none }
+  var positions = List<Int>()
   for offset, code in primer.bytes {
-    if not allows(code, bases[at + offset]) { return false }
+    if not allows(code, bases[at + offset]) { positions.insert(0, primer.size - offset) }
+    if positions.size > limits.mismatches { return none }
   }
 
-  true
+  if positions.any(position => position <= limits.exact_end) { none } else { positions }
 }
 
 // Any other letter stays as it is, since it matches nothing on either strand.
@@ -31,7 +45,7 @@ fn other_strand(bases: [u8]) -> List<u8> {
 }
 
 // Tries every span with every two primers. The right primer has to read along the other strand.
-fn model_products(pairs: [Pair], templates: [Text], min: Int, max: Int) -> List<Product> {
+fn model_products(pairs: [Pair], templates: [Text], limits: Limits) -> List<Product> {
   primers = Set.of(pairs.map(pair => pair.forward) + pairs.map(pair => pair.reverse))
   var found = List<Product>()
   for template, text in templates {
@@ -39,12 +53,20 @@ fn model_products(pairs: [Pair], templates: [Text], min: Int, max: Int) -> List<
     bottom = other_strand(top)
     for start in 0..top.size {
       for left in primers {
-        if not reads_at(left, top, start) { continue }
+        left_positions = site_at(left, top, start, limits) else continue
         for end in start..=top.size {
           for right in primers {
-            fits = left.size + right.size <= end - start and min <= end - start <= max
-            if fits and reads_at(right, bottom, top.size - end) {
-              found.push(Product { template, start, end, left, right })
+            fits = left.size + right.size <= end - start and limits.min <= end - start <= limits.max
+            if fits and site_at(right, bottom, top.size - end, limits) is some(right_positions) {
+              found.push(Product {
+                template,
+                start,
+                end,
+                left,
+                right,
+                left_positions,
+                right_positions,
+              })
             }
           }
         }
@@ -67,29 +89,40 @@ fn template_name(index: Int, full_names: Bool) -> Text {
   if full_names { "t{index} clone {index}" } else { "t{index}" }
 }
 
-fn model_row(product: Product, pairs: [Pair], full_names: Bool) -> Text {
+fn positions_text(positions: [Int]) -> Text {
+  if positions.is_empty() { "-" } else { positions.map(position => "{position}").join(",") }
+}
+
+fn model_row(product: Product, pairs: [Pair], full_names: Bool, limits: Limits) -> Text {
   makers = pairs.filter(pair => pair.makes(product)).map(pair => pair.name).join(",")
   kind = if product.left == product.right { "self" } else { "pair" }
   source = if makers.is_empty() { "cross\t-" } else { "{kind}\t{makers}" }
   template = template_name(product.template, full_names)
   place = "{template}\t{product.start}\t{product.end}\t{product.end - product.start}"
-  "{place}\t{source}\t{primer_name(product.left, pairs)}\t{primer_name(product.right, pairs)}"
+  primers = [product.left, product.right].map(primer => primer_name(primer, pairs)).join("\t")
+  row = "{place}\t{source}\t{primers}"
+  if limits.mismatches == 0 { return row }
+  positions = "{positions_text(product.left_positions)}\t{positions_text(product.right_positions)}"
+  "{row}\t{product.mismatches()}\t{positions}"
 }
 
-fn model_verdict(pair: Pair, pairs: [Pair], products: [Product]) -> Text {
+fn model_verdict(pair: Pair, pairs: [Pair], products: [Product], limits: Limits) -> Text {
   own = products.count(product => pair.makes(product))
+  exact = products.count(product => pair.makes(product) and product.mismatches() == 0)
   selfs = products.count(product => pair.makes(product) and product.left == product.right)
   cross = products
     .filter(product => pair.lists(product.left) or pair.lists(product.right))
     .count(product => not pairs.any(other => other.makes(product)))
 
   var flags = List<Text>()
+  if own > 0 and exact == 0 { flags.push("no-exact-product") }
   if own == 0 { flags.push("no-product") }
   if own > 1 { flags.push("multiple-products") }
   if selfs > 0 { flags.push("self-priming") }
   if cross > 0 { flags.push("cross-priming") }
   if flags.is_empty() { flags.push("ok") }
-  "{pair.name} {own} {selfs} {cross} {flags.join(",")}"
+  counts = if limits.mismatches > 0 { "{own} {exact}" } else { "{own}" }
+  "{pair.name} {counts} {selfs} {cross} {flags.join(",")}"
 }
 
 fn draw(edit rng: random.Rng, letters: Str, size: Int) -> Text {
@@ -147,22 +180,30 @@ fn fasta_file(edit rng: random.Rng, templates: [Text]) -> Text {
   text
 }
 
-fn expect_agreement(edit rng: random.Rng, pairs: [Pair], templates: [Text], min: Int, max: Int) {
+data Case { pairs: List<Pair>, templates: List<Text>, limits: Limits }
+
+fn Limits.options(self) -> Text {
+  "--min-size {@min} --max-size {@max} --mismatches {@mismatches} --exact-end {@exact_end}"
+}
+
+fn expect_agreement(edit rng: random.Rng, case: Case) {
+  Case { pairs, templates, limits } = case
   primers = primer_file(edit rng, pairs)
   fasta = fasta_file(edit rng, templates)
-  products = model_products(pairs, templates, min, max)
+  products = model_products(pairs, templates, limits)
   full_names = rng.below(2) == 0
   option = if full_names { "--full-names" } else { "" }
   scenarios.run(main.main, autostart: false, files: [("primers", primers)], () => {
-    result = run_command("primers - --min-size {min} --max-size {max} {option}", input: fasta)
+    result = run_command("primers - {limits.options()} {option}", input: fasta)
     expect result.exit_code == 0
 
     rows = result.stdout.lines()[1..].map(line => "{line}")
-    expect rows.sorted() == products.map(product => model_row(product, pairs, full_names)).sorted()
+    expect rows.sorted()
+      == products.map(product => model_row(product, pairs, full_names, limits)).sorted()
     expect rows.map(row => row.split('\t').list()[..2].join("\t"))
       == products.map(product => "{template_name(product.template, full_names)}\t{product.start}")
     expect result.stderr.lines()[1..].map(line => line.words().list().join(" "))
-      == pairs.map(pair => model_verdict(pair, pairs, products))
+      == pairs.map(pair => model_verdict(pair, pairs, products, limits))
   })
 }
 
@@ -178,8 +219,7 @@ fn draw_short_pairs(edit rng: random.Rng) -> List<Pair> {
 
 const template_letters = "{"ACGT".repeat(16)}{code_letters}X"
 
-test "short primers' products and verdicts match the model's" (seed: u64) with scenarios {
-  var rng = random.new(seed)
+fn draw_short_case(edit rng: random.Rng, mismatches: Int) -> Case {
   pairs = draw_short_pairs(edit rng)
   templates = List.filled_by(1 + rng.below(3), _ => {
     size = rng.below(30)
@@ -189,7 +229,20 @@ test "short primers' products and verdicts match the model's" (seed: u64) with s
 
   min = rng.below(12)
   max = min + rng.below(20)
-  expect_agreement(edit rng, pairs, templates, min, max)
+  Case { pairs, templates, limits: Limits { min, max, mismatches, exact_end: rng.below(5) } }
+}
+
+test "short primers' products and verdicts match the model's" (seed: u64) with scenarios {
+  var rng = random.new(seed)
+  case = draw_short_case(edit rng, 0)
+  expect_agreement(edit rng, case)
+}
+
+test "short primers match the model with mismatches" (seed: u64) with scenarios {
+  var rng = random.new(seed)
+  mismatches = 1 + rng.below(3)
+  case = draw_short_case(edit rng, mismatches)
+  expect_agreement(edit rng, case)
 }
 
 fn with_letter_changed(edit rng: random.Rng, text: Str, letters: Str) -> Text {
@@ -206,17 +259,16 @@ fn draw_long_primer(edit rng: random.Rng) -> Text {
 }
 
 // A long primer never binds by chance, so this makes a site on either strand, or a near miss.
-fn draw_site(edit rng: random.Rng, primer: Str) -> Text {
+fn draw_site(edit rng: random.Rng, primer: Str, mismatches: Int) -> Text {
   var site = primer.bytes.map(code => draw(edit rng, bases_of(code), 1)).join("")
-  if rng.below(4) == 0 {
-    site = with_letter_changed(edit rng, site, "{code_letters}X")
+  for _ in 0..rng.below(mismatches + 1) + Int(rng.below(4) == 0) {
+    site = with_letter_changed(edit rng, site, "ACGTACGT{code_letters}X")
   }
 
   if rng.below(2) == 0 { site } else { other_strand(site).utf8_lossy() }
 }
 
-test "long primers' products and verdicts match the model's" (seed: u64) with scenarios {
-  var rng = random.new(seed)
+fn draw_long_case(edit rng: random.Rng, mismatches: Int) -> Case {
   pool = List.filled_by(3, _ => draw_long_primer(edit rng))
   pairs = draw_pairs(edit rng, pool)
   templates = List.filled_by(1 + rng.below(2), _ => {
@@ -224,7 +276,7 @@ test "long primers' products and verdicts match the model's" (seed: u64) with sc
     for _ in 0..rng.below(7) {
       primer = pool[rng.below(pool.size)]
       gap = rng.below(4)
-      letters.add(draw_site(edit rng, primer) + draw(edit rng, template_letters, gap))
+      letters.add(draw_site(edit rng, primer, mismatches) + draw(edit rng, template_letters, gap))
     }
 
     respelled(edit rng, letters)
@@ -232,7 +284,55 @@ test "long primers' products and verdicts match the model's" (seed: u64) with sc
 
   min = rng.below(80)
   max = min + rng.below(300)
-  expect_agreement(edit rng, pairs, templates, min, max)
+  exact_end = rng.below(if rng.below(4) == 0 { 72 } else { 5 })
+  Case { pairs, templates, limits: Limits { min, max, mismatches, exact_end } }
+}
+
+test "long primers' products and verdicts match the model's" (seed: u64) with scenarios {
+  var rng = random.new(seed)
+  case = draw_long_case(edit rng, 0)
+  expect_agreement(edit rng, case)
+}
+
+test "long primers match the model with mismatches" (seed: u64) with scenarios {
+  var rng = random.new(seed)
+  mismatches = 1 + rng.below(3)
+  case = draw_long_case(edit rng, mismatches)
+  expect_agreement(edit rng, case)
+}
+
+// A list of positions has one fewer comma than it has positions.
+fn has_at_most(row: [Str], mismatches: Int) -> Bool {
+  row[9..].all(positions => positions == "-" or positions.count(",") < mismatches)
+}
+
+// This needs no model, and it also covers the order of rows that have the same start.
+test "allowing more mismatches only adds rows, and leaves the others in order" (seed: u64)
+    with scenarios {
+  var rng = random.new(seed)
+  fewer = rng.below(3)
+  more = fewer + 1 + rng.below(3 - fewer)
+  Case { pairs, templates, limits } = if rng.below(2) == 0 {
+    draw_short_case(edit rng, more)
+  } else {
+    draw_long_case(edit rng, more)
+  }
+
+  primers = primer_file(edit rng, pairs)
+  fasta = fasta_file(edit rng, templates)
+  scenarios.run(main.main, autostart: false, files: [("primers", primers)], () => {
+    strict_limits = Limits { ..limits, mismatches: fewer }
+    strict = run_command("primers - {strict_limits.options()}", input: fasta)
+    loose = run_command("primers - {limits.options()}", input: fasta)
+    expect strict.exit_code == 0 and loose.exit_code == 0
+
+    columns = if fewer == 0 { 8 } else { 11 }
+    kept = loose.stdout.lines()[1..]
+      .map(line => line.split('\t').list())
+      .filter(row => has_at_most(row, fewer))
+    expect kept.map(row => row[..columns].join("\t"))
+      == strict.stdout.lines()[1..].map(line => "{line}")
+  })
 }
 
 fn expansion_count(primer: Str) -> Int {
@@ -247,8 +347,10 @@ test "a run is refused just when a primer is over the limit" (seed: u64) with sc
   counts = pairs.map(pair => max(expansion_count(pair.forward), expansion_count(pair.reverse)))
   limit = max(1, counts[rng.below(counts.size)] - rng.below(2))
   primers = primer_file(edit rng, pairs)
+  mismatches = each(0, 1 + rng.below(3))
   scenarios.run(main.main, autostart: false, files: [("primers", primers)], () => {
-    result = run_command("primers - --max-expansions {limit}", input: ">t\nACGT")
+    result =
+      run_command("primers - --max-expansions {limit} --mismatches {mismatches}", input: ">t\nACGT")
     if counts.find_where(count => count > limit) is some(index) {
       name = if expansion_count(pairs[index].forward) > limit { "F" } else { "R" }
       expect result.exit_code == 1 and result.stdout == ""
