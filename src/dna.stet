@@ -1,22 +1,22 @@
 // The IUPAC nucleotide codes, and sequences of them.
 
-// `bases` holds the concrete bases that a code stands for.
-pub table Code | bases: Str {
-  a            | "A"
-  c            | "C"
-  g            | "G"
-  t            | "T"
-  r            | "AG"
-  y            | "CT"
-  s            | "CG"
-  w            | "AT"
-  k            | "GT"
-  m            | "AC"
-  b            | "CGT"
-  d            | "AGT"
-  h            | "ACT"
-  v            | "ACG"
-  n            | "ACGT"
+// `bases` holds the concrete bases that a code stands for, and `bits` has each one's `base_bit`.
+pub table Code | bases: Str | bits: u8 {
+  a            | "A"        | 0b0001
+  c            | "C"        | 0b0010
+  g            | "G"        | 0b0100
+  t            | "T"        | 0b1000
+  r            | "AG"       | 0b0101
+  y            | "CT"       | 0b1010
+  s            | "CG"       | 0b0110
+  w            | "AT"       | 0b1001
+  k            | "GT"       | 0b1100
+  m            | "AC"       | 0b0011
+  b            | "CGT"      | 0b1110
+  d            | "AGT"      | 0b1101
+  h            | "ACT"      | 0b1011
+  v            | "ACG"      | 0b0111
+  n            | "ACGT"     | 0b1111
 }
 
 // Reads a letter in either case. RNA's U binds as T does, so it's read as T.
@@ -25,8 +25,23 @@ pub fn Code.from_letter(letter: u8) -> Code? {
   if lower == 'u' { :t } else { Code.from_name("{Char(lower)}") }
 }
 
+// Returns a different bit for each of the four bases, in either case, and 0 for any other letter.
+pub inline fn base_bit(letter: u8) -> u8 {
+  match letter | 0x20 {
+    'a' => 0b0001
+    'c' => 0b0010
+    'g' => 0b0100
+    't' => 0b1000
+    else => 0
+  }
+}
+
 // Whether a template's letter, in either case, is a base that the code stands for.
-pub fn Code.matches(self, letter: u8) -> Bool { @bases.bytes.has(letter.upper_ascii()) }
+pub inline fn Code.matches(self, letter: u8) -> Bool {
+  claim result == @bases.bytes.has(letter.upper_ascii())
+
+  (@bits & base_bit(letter)) != 0
+}
 
 pub fn Code.complement(self) -> Code {
   // A pairs with T and C with G, whichever of its bases a code turns out to be.

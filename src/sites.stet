@@ -3,6 +3,7 @@ import extra/multi_search
 import ./binding { Strand, Tolerance, upper_case }
 import ./needles { Needle }
 import ./panel { Panel }
+import ./screen { Screen }
 
 // `start` counts from 0, and `end` is just past the last base. `primer` is an index.
 pub data Site { start: Size, end: Size, primer: Int } where start < end
@@ -67,13 +68,15 @@ pub spec fn Sites.are_exact(self, panel: Panel, template: [u8], tolerance: Toler
 }
 
 // `needles` is in the order of the searcher's. `short_primers` has the indexes of the primers that
-// have no needles, and so are tried at every place.
+// have no needles, and so are tried at every place. If mismatches are allowed, `screens` has one
+// for each primer on each strand.
 pub type Finder {
   pub readonly panel: read Panel,
   pub readonly tolerance: Tolerance,
   searcher: multi_search.Searcher,
   needles: List<Needle>,
   short_primers: List<Int>,
+  screens: List<[Screen; 2]>,
 }
 
 // Returns none if the primers expand to more than the searcher can hold.
@@ -92,7 +95,16 @@ pub fn Finder.compile(panel: Panel, tolerance: Tolerance) -> Finder? {
     if needles.is_too_short(primer.codes, tolerance) { short_primers.push(index) }
   }
 
-  Finder { panel, tolerance, searcher, needles: listed, short_primers }
+  screens: List<[Screen; 2]> = if tolerance.mismatches > 0 {
+    panel.primers.map(primer => [
+      Screen(Strand.forward.pattern(primer.codes)),
+      Screen(Strand.reverse.pattern(primer.codes)),
+    ])
+  } else {
+    []
+  }
+
+  Finder { panel, tolerance, searcher, needles: listed, short_primers, screens }
 }
 
 spec fn Hit.is_real(self, listed: [Needle], template: [u8]) -> Bool {
@@ -118,13 +130,16 @@ type Collector {
   hits: ProofOnly<List<Hit>> = proof_only([]),
 }
 
-fn Collector.add(edit self, hit: Hit) {
+simd fn Collector.add(edit self, hit: Hit) {
   claim @hits == old @hits + [hit]
 
   needle = @finder.needles[hit.needle]
   start = hit.end - needle.bases.size - needle.offset
   if @finder.tolerance.mismatches > 0 {
-    @try_place(start, needle.primer, needle.strand)
+    primer_screen = @finder.screens[needle.primer][Int(needle.strand)]
+    if not primer_screen.rules_out(@template, start, @finder.tolerance.mismatches) {
+      @try_place(start, needle.primer, needle.strand)
+    }
   } else if @template[start..hit.end].equals_no_case_ascii(needle.bases) {
     @keep(Site { start, end: hit.end, primer: needle.primer }, needle.strand)
   } else {
