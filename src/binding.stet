@@ -1,11 +1,23 @@
 // When a primer binds a stretch of a template, and which of its letters mismatch there.
+part proofs/binding
+
 import ./dna { Code }
 
 // Whether a site reads as its primer, or as the primer's reverse complement.
 pub type Strand = forward | reverse
 
-// Returns what a template reads as where it matches the primer on this strand.
+// Whether `pattern` is what a template reads as where it matches the primer on this strand.
+pub spec fn is_pattern(pattern: [Code], primer: [Code], strand: Strand) -> Bool {
+  pattern.size == primer.size and every at, code in pattern {
+    match strand {
+      :forward => code == primer[at]
+      :reverse => code == primer[primer.size - 1 - at].complement()
+    }
+  }
+}
+
 pub fn Strand.pattern(self, primer: [Code]) -> List<Code> {
+  claim is_pattern(result, primer, self), dna.degeneracy(result) == dna.degeneracy(primer)
   claim every bases: List<u8> { dna.stands_for(result, bases) == binds(primer, self, bases) } by {
     if self is :reverse { opposite_strand_binds(primer, result, bases) }
   }
@@ -14,12 +26,6 @@ pub fn Strand.pattern(self, primer: [Code]) -> List<Code> {
     :forward => copy primer
     :reverse => dna.reverse_complement(primer)
   }
-}
-
-proof fn opposite_strand_binds(primer: [Code], opposite: [Code], bases: [u8]) {
-  require opposite.size == primer.size
-  require every at in 0..primer.size { opposite[at] == primer[primer.size - 1 - at].complement() }
-  claim dna.stands_for(opposite, bases) == binds(primer, :reverse, bases)
 }
 
 pub type MismatchLimit = Int where 0 <= it <= 3, "has to be from 0 to 3"
@@ -75,6 +81,8 @@ pub spec fn is_mismatch(primer: [Code], strand: Strand, letters: [u8], position:
 
 // The positions that mismatch, in rising order.
 pub spec fn mismatched(primer: [Code], strand: Strand, letters: [u8]) -> [Int] {
+  claim every position in result { is_mismatch(primer, strand, letters, position) }
+
   range_list(1, primer.size + 1).filter(position => is_mismatch(primer, strand, letters, position))
 }
 
@@ -83,6 +91,51 @@ pub spec fn Tolerance.admits(self, primer: [Code], strand: Strand, letters: [u8]
   letters.size == primer.size
     and mismatched(primer, strand, letters).size <= @mismatches
     and every position in mismatched(primer, strand, letters) { position > @exact_end }
+}
+
+// With no mismatches allowed, the sites are the exact matches, whatever the exact end is.
+pub proof fn exact_sites_bind(tolerance: Tolerance, primer: [Code], strand: Strand, letters: [u8]) {
+  require tolerance.mismatches == 0
+  claim tolerance.admits(primer, strand, letters) == binds(primer, strand, upper_case(letters))
+
+  if letters.size == primer.size {
+    prove every at, code in primer {
+      is_mismatch(primer, strand, letters, primer.size - at)
+        == not code.bases.bytes.has(match strand {
+          :forward => upper_case(letters)[at]
+          :reverse => partner(upper_case(letters)[letters.size - 1 - at])
+        })
+    }
+
+    prove if tolerance.admits(primer, strand, letters) {
+      every at in 0..primer.size { not is_mismatch(primer, strand, letters, primer.size - at) }
+    } by {
+      prove every position in 1..primer.size + 1 {
+        not is_mismatch(primer, strand, letters, position)
+      } by {
+        mismatch_is_listed(primer, strand, letters, position)
+      }
+    }
+
+    prove if binds(primer, strand, upper_case(letters)) {
+      every position in 1..primer.size + 1 { not is_mismatch(primer, strand, letters, position) }
+    }
+  }
+}
+
+// An ambiguity code or an X in a template is always a mismatch, even against a primer's N.
+pub proof fn only_plain_bases_match(primer: [Code], strand: Strand, letters: [u8], at: Int) {
+  require letters.size == primer.size, 0 <= at < letters.size
+  require letters[at].upper_ascii() is not 'A' | 'C' | 'G' | 'T'
+  claim mismatched(primer, strand, letters)
+    .has(if strand is :forward { primer.size - at } else { at + 1 })
+
+  mismatch_is_listed(
+    primer,
+    strand,
+    letters,
+    if strand is :forward { primer.size - at } else { at + 1 },
+  )
 }
 
 inline fn matches_at(primer: [Code], strand: Strand, letters: [u8], position: Int) -> Bool {
@@ -115,8 +168,15 @@ pub fn Tolerance.accepts(self, primer: [Code], strand: Strand, letters: [u8]) ->
 
   var count = 0
   for position in 1..primer.size + 1 {
+    invariant count == mismatches_below(primer, strand, letters, position), count <= @mismatches
+    invariant every earlier in 1..position {
+      if is_mismatch(primer, strand, letters, earlier) { earlier > @exact_end }
+    }
+
     if matches_at(primer, strand, letters, position) { continue }
     count += 1
+    proof mismatch_is_listed(primer, strand, letters, position)
+    proof mismatches_only_grow(primer, strand, letters, position + 1, primer.size + 1)
     if count > @mismatches or position <= @exact_end { return false }
   }
 

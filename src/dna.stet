@@ -83,6 +83,33 @@ pub spec fn stands_for(codes: [Code], bases: [u8]) -> Bool {
   bases.size == codes.size and every at in 0..codes.size { codes[at].bases.bytes.has(bases[at]) }
 }
 
+// Whether the code at this index doesn't stand for the letter at the same index, in either case.
+pub spec fn differs(codes: [Code], letters: [u8], at: Int) -> Bool {
+  codes.get(at) is some(code)
+    and letters.get(at) is some(letter)
+    and not code.bases.bytes.has(letter.upper_ascii())
+}
+
+// How many indexes differ, from `start` up to but not including `end`.
+pub spec fn differences(codes: [Code], letters: [u8], start: Int, end: Int) -> Int {
+  claim result >= 0
+  decreases max(end - start, 0)
+
+  if end <= start { return 0 }
+  differences(codes, letters, start, end - 1) + Int(differs(codes, letters, end - 1))
+}
+
+pub proof fn differences_add_up(codes: [Code], letters: [u8], start: Int, middle: Int, end: Int) {
+  require start <= middle <= end
+  claim differences(codes, letters, start, end)
+    == differences(codes, letters, start, middle) + differences(codes, letters, middle, end)
+}
+
+pub proof fn no_differences(codes: [Code], letters: [u8], start: Int, end: Int) {
+  claim (differences(codes, letters, start, end) == 0)
+    == every at in start..end { not differs(codes, letters, at) }
+}
+
 // How many concrete sequences `codes` stands for.
 pub spec fn degeneracy(codes: [Code]) -> Int {
   claim result >= 1
@@ -106,6 +133,21 @@ proof fn strands_are_equally_ambiguous(codes: [Code], opposite: [Code]) {
   if codes.size > 0 {
     degeneracy_from_the_front(opposite)
     strands_are_equally_ambiguous(codes[..codes.size - 1], opposite[1..])
+  }
+}
+
+pub proof fn a_part_is_no_more_ambiguous(codes: [Code], start: Int, end: Int) {
+  require 0 <= start <= end <= codes.size
+  claim degeneracy(codes[start..end]) <= degeneracy(codes)
+  decreases codes.size
+
+  if end < codes.size {
+    a_part_is_no_more_ambiguous(codes[..codes.size - 1], start, end)
+    prove codes[..codes.size - 1][start..end] == codes[start..end]
+  } else if start > 0 {
+    degeneracy_from_the_front(codes)
+    a_part_is_no_more_ambiguous(codes[1..], start - 1, end - 1)
+    prove codes[1..][start - 1..end - 1] == codes[start..end]
   }
 }
 

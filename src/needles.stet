@@ -1,8 +1,8 @@
 // Lists the concrete sequences that a template is searched for.
-import ./binding { Strand, Tolerance, binds }
+import ./binding { Strand, Tolerance, binds, upper_case }
 import ./dna { Code }
 import ./panel { Panel }
-import ./pieces
+import ./pieces { Piece }
 
 // One of the sequences that a piece of a primer stands for. `bases` is in upper case, `primer` is
 // an index, and `offset` is how far into a site the piece starts.
@@ -15,12 +15,55 @@ pub spec fn Needle.belongs_to(self, panel: Panel) -> Bool {
     and binds(primer.codes, @strand, @bases)
 }
 
+// Whether the needle is at its place among these letters.
+pub spec fn Needle.is_in(self, letters: [u8]) -> Bool {
+  @offset + @bases.size <= letters.size
+    and upper_case(letters[@offset..@offset + @bases.size]) == @bases
+}
+
+// Whether each site that the primer with this index could have on this strand holds one of its
+// needles.
+pub spec fn cover(
+  listed: [Needle],
+  primer: Int,
+  codes: [Code],
+  strand: Strand,
+  tolerance: Tolerance,
+) -> Bool {
+  every letters: List<u8> {
+    if tolerance.admits(codes, strand, letters) {
+      any needle in listed {
+        needle.primer == primer and needle.strand == strand and needle.is_in(letters)
+      }
+    }
+  }
+}
+
+// Whether the needles cover both strands of the first `count` primers, but for any that are too
+// short.
+pub spec fn cover_primers(
+  listed: [Needle],
+  panel: Panel,
+  count: Int,
+  tolerance: Tolerance,
+) -> Bool {
+  every index, primer in panel.primers {
+    every strand: Strand {
+      if index < count and not is_too_short(primer.codes, tolerance) {
+        cover(listed, index, primer.codes, strand, tolerance)
+      }
+    }
+  }
+}
+
 // Every letter of such a primer may mismatch, so it has no needles.
 pub fn is_too_short(codes: [Code], tolerance: Tolerance) -> Bool {
   codes.size <= tolerance.mismatches
 }
 
 pub fn of_panel(panel: Panel, tolerance: Tolerance) -> List<Needle> {
+  claim cover_primers(result, panel, panel.primers.size, tolerance)
+
   // Without mismatches, each primer is searched for on both strands as every sequence that it
   // stands for, once, and as no other.
   claim if tolerance.mismatches == 0 {
@@ -32,6 +75,13 @@ pub fn of_panel(panel: Panel, tolerance: Tolerance) -> List<Needle> {
 
   var needles = List<Needle>()
   for index, primer in panel.primers {
+    invariant cover_primers(needles, panel, index, tolerance)
+    invariant if tolerance.mismatches == 0 {
+      every needle: Needle {
+        needles.count_of(needle) == Int(needle.primer < index and needle.belongs_to(panel))
+      }
+    }
+
     if is_too_short(primer.codes, tolerance) { continue }
     needles.append(of_primer(index, primer.codes, :forward, tolerance))
     needles.append(of_primer(index, primer.codes, :reverse, tolerance))
@@ -41,12 +91,103 @@ pub fn of_panel(panel: Panel, tolerance: Tolerance) -> List<Needle> {
 }
 
 fn of_primer(primer: Int, codes: [Code], strand: Strand, tolerance: Tolerance) -> List<Needle> {
+  require not is_too_short(codes, tolerance)
+  claim cover(result, primer, codes, strand, tolerance)
+  claim if tolerance.mismatches == 0 {
+    every needle: Needle {
+      result.count_of(needle) == Int(
+        needle.primer == primer
+          and needle.strand == strand
+          and needle.offset == 0
+          and binds(codes, strand, needle.bases)
+      )
+    }
+  }
+
+  claim before dna.expand(part) { dna.degeneracy(part) <= dna.degeneracy(codes) }
+
   pattern = strand.pattern(codes)
+  cut = pieces.cut(pattern, tolerance.mismatches + 1)
   var needles = List<Needle>()
-  for piece in pieces.cut(pattern, tolerance.mismatches + 1) {
-    sequences = dna.expand(pattern[piece.start..piece.end])
-    needles.append(sequences.map(bases => Needle { bases, primer, strand, offset: piece.start }))
+  for index, piece in cut {
+    invariant every needle: Needle {
+      needles.count_of(needle)
+        == cut[..index].count(each => needle.spells(primer, strand, pattern, each))
+    }
+
+    proof dna.a_part_is_no_more_ambiguous(pattern, piece.start, piece.end)
+    needles.append(of_piece(primer, strand, pattern, piece))
+  }
+
+  prove every letters: List<u8> {
+    if tolerance.admits(codes, strand, letters) {
+      any needle in needles {
+        needle.primer == primer and needle.strand == strand and needle.is_in(letters)
+      }
+    }
+  } by {
+    binding.mismatches_are_differences(pattern, codes, strand, letters)
+    some_needle_is_in(needles, primer, strand, pattern, cut, letters)
   }
 
   needles
+}
+
+spec fn Needle.spells(self, primer: Int, strand: Strand, pattern: [Code], piece: Piece) -> Bool {
+  @primer == primer
+    and @strand == strand
+    and @offset == piece.start
+    and piece.end <= pattern.size
+    and dna.stands_for(pattern[piece.start..piece.end], @bases)
+}
+
+fn of_piece(primer: Int, strand: Strand, pattern: [Code], piece: Piece) -> List<Needle> {
+  require piece.end <= pattern.size
+  claim every needle: Needle {
+    result.count_of(needle) == Int(needle.spells(primer, strand, pattern, piece))
+  }
+
+  dna.expand(pattern[piece.start..piece.end])
+    .map(bases => Needle { bases, primer, strand, offset: piece.start })
+}
+
+proof fn some_needle_is_in(
+  listed: [Needle],
+  primer: Int,
+  strand: Strand,
+  pattern: [Code],
+  cut: [Piece],
+  letters: List<u8>,
+) {
+  require letters.size == pattern.size, pieces.are_apart(cut, pattern.size)
+  require dna.differences(pattern, letters, 0, pattern.size) < cut.size
+  require every needle: Needle {
+    listed.count_of(needle) == cut.count(piece => needle.spells(primer, strand, pattern, piece))
+  }
+
+  claim any needle in listed {
+    needle.primer == primer and needle.strand == strand and needle.is_in(letters)
+  }
+
+  pieces.some_piece_matches(cut, pattern, letters, pattern.size)
+  if cut.first_where(piece => dna.differences(pattern, letters, piece.start, piece.end) == 0)
+      is some(piece) {
+    dna.no_differences(pattern, letters, piece.start, piece.end)
+    needle = Needle {
+      bases: upper_case(letters[piece.start..piece.end]),
+      primer,
+      strand,
+      offset: piece.start,
+    }
+
+    prove every at in 0..needle.bases.size {
+      pattern[piece.start..piece.end][at].bases.bytes.has(needle.bases[at])
+    } by {
+      prove not dna.differs(pattern, letters, piece.start + at)
+    }
+
+    prove needle.spells(primer, strand, pattern, piece)
+    prove listed.count_of(needle) > 0
+    prove listed.has(needle) and needle.is_in(letters)
+  }
 }

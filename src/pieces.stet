@@ -5,6 +5,33 @@ import ./dna { Code }
 // The letters of a primer from `start`, up to but not including `end`.
 pub data Piece { start: Size, end: Size } where start < end
 
+// Whether the pieces are in order, don't overlap, and end by `end`.
+pub spec fn are_apart(pieces: [Piece], end: Int) -> Bool {
+  every index, piece in pieces {
+    piece.end <= end and (index == 0 or pieces[index - 1].end <= piece.start)
+  }
+}
+
+pub proof fn some_piece_matches(pieces: [Piece], codes: [Code], letters: [u8], end: Int) {
+  require are_apart(pieces, end), dna.differences(codes, letters, 0, end) < pieces.size
+  claim any piece in pieces { dna.differences(codes, letters, piece.start, piece.end) == 0 }
+
+  last = pieces[pieces.size - 1]
+  if dna.differences(codes, letters, last.start, last.end) > 0 {
+    dna.differences_add_up(codes, letters, 0, last.start, last.end)
+    dna.differences_add_up(codes, letters, 0, last.end, end)
+    all_end_before_the_last(pieces, end)
+    some_piece_matches(pieces[..pieces.size - 1], codes, letters, last.start)
+  }
+}
+
+proof fn all_end_before_the_last(pieces: [Piece], end: Int) {
+  require pieces.size > 0, are_apart(pieces, end)
+  claim are_apart(pieces[..pieces.size - 1], pieces[pieces.size - 1].start)
+
+  if pieces.size > 1 { all_end_before_the_last(pieces[..pieces.size - 1], end) }
+}
+
 // How much a letter narrows a search: five times the log, to base 2, of the odds against a match.
 fn weight(code: Code) -> u8 {
   match code.bases.size {
@@ -19,14 +46,15 @@ fn weight(code: Code) -> u8 {
 // weight and not in length, since a piece that was mostly Ns would match almost everywhere.
 pub fn cut(codes: [Code], count: Int) -> List<Piece> {
   require 1 <= count <= codes.size
-  claim result.size == count, every piece in result { piece.end <= codes.size }
-  claim every index in 1..count { result[index - 1].end <= result[index].start }
+  claim result.size == count, are_apart(result, codes.size)
   claim if count == 1 { result[0] == Piece { start: 0, end: codes.size } }
 
   if count == 1 { return [Piece { start: 0, end: codes.size }] }
 
   var pieces = List<Piece>(), from = 0
   for later in reverse 0..count {
+    invariant pieces.size == count - later, are_apart(pieces, from), 0 <= from <= codes.size - later
+
     share = codes[from..].sum(code => Int(weight(code))) / (later + 1)
 
     // Each later piece needs at least one letter.

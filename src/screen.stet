@@ -5,24 +5,53 @@ import ./dna { Code }
 const width = 32
 
 // Has the `bits` of each of the first letters of a pattern, and 0 past its end.
-pub type Screen { bits: [u8; width] }
+pub type Screen { pub readonly pattern: ProofOnly<List<Code>>, bits: [u8; width] }
+  claim every at in 0..width {
+    @bits[at] == if at < @pattern.size { @pattern[at].bits } else { 0 }
+  }
 
 pub fn Screen.new(pattern: [Code]) -> Screen {
+  claim result.pattern == pattern
+
   var bits = [u8(0); width]
   for at, code in pattern.first_items(width) { bits[at] = code.bits }
-  Screen { bits }
+  Screen { pattern: proof_only(pattern), bits }
 }
 
 // Whether the pattern is sure to have more than `limit` mismatches if it's laid at `start`. Near
 // the template's ends, nothing is ruled out.
 pub inline fn Screen.rules_out(self, template: [u8], start: Int, limit: Int) -> Bool {
+  claim if result and template.slice(start, start + @pattern.size) is some(site) {
+    dna.differences(@pattern, site, 0, @pattern.size) > limit
+  }
+
   if start < 0 or start > template.size - width { return false }
 
   letters = template[start..start + width]
+  spec site = template[start..min(start + @pattern.size, template.size)]
   var count: u8 = 0
   for at in 0..width {
+    invariant count == dna.differences(@pattern, site, 0, at), count <= at
+
+    proof bits_tell_matches(@pattern, at, letters[at])
     count += u8(@bits[at] != 0) & u8((@bits[at] & dna.base_bit(letters[at])) == 0)
   }
 
+  proof none_past_the_end(@pattern, site, width)
   count > limit
+}
+
+proof fn bits_tell_matches(pattern: [Code], at: Int, letter: u8) {
+  claim if pattern.get(at) is some(code) {
+    code.bits != 0
+      and ((code.bits & dna.base_bit(letter)) != 0) == code.bases.bytes.has(letter.upper_ascii())
+  }
+}
+
+proof fn none_past_the_end(pattern: [Code], site: [u8], end: Int) {
+  require end >= 0
+  claim dna.differences(pattern, site, 0, end) <= dna.differences(pattern, site, 0, pattern.size)
+
+  dna.differences_add_up(pattern, site, 0, min(end, pattern.size), max(end, pattern.size))
+  dna.no_differences(pattern, site, pattern.size, end)
 }

@@ -1,6 +1,9 @@
 // Finds where primers bind, with one pass over a template for all of them and both strands.
+part proofs/sites
+
 import extra/multi_search
 import ./binding { Strand, Tolerance, upper_case }
+import ./dna { Code }
 import ./needles { Needle }
 import ./panel { Panel }
 import ./screen { Screen }
@@ -52,11 +55,29 @@ pub fn Sites.new(
 
   claim result.hits == hits
 
-  forward.sort_by(site => (site.start, site.end, -site.primer))
-  forward.dedup()
-  reverse.sort_by(site => (site.end, site.start, -site.primer))
-  reverse.dedup()
-  Sites { forward, reverse, hits }
+  Sites { forward: by_start(forward), reverse: by_end(reverse), hits }
+}
+
+fn by_start(take sites: List<Site>) -> List<Site> {
+  claim every site: Site { result.count_of(site) == Int((old sites).has(site)) }
+  claim result.sorted((a, b) => a.start < b.start)
+
+  sites.sort_by(site => (site.start, site.end, -site.primer))
+  sites.dedup()
+  prove every site: Site { sites.has(site) == (old sites).has(site) }
+  proof distinct_sites_count_once(sites)
+  sites
+}
+
+fn by_end(take sites: List<Site>) -> List<Site> {
+  claim every site: Site { result.count_of(site) == Int((old sites).has(site)) }
+  claim result.sorted((a, b) => a.end < b.end)
+
+  sites.sort_by(site => (site.end, site.start, -site.primer))
+  sites.dedup()
+  prove every site: Site { sites.has(site) == (old sites).has(site) }
+  proof distinct_sites_count_once(sites)
+  sites
 }
 
 // Whether these are all of the template's sites, each once and on its own strand, and nothing else.
@@ -78,6 +99,18 @@ pub type Finder {
   short_primers: List<Int>,
   screens: List<[Screen; 2]>,
 }
+  claim needles.cover_primers(@needles, @panel, @panel.primers.size, @tolerance)
+  claim if @tolerance.mismatches == 0 {
+    every needle: Needle { @needles.count_of(needle) == Int(needle.belongs_to(@panel)) }
+  }
+  claim every index, primer in @panel.primers {
+    if needles.is_too_short(primer.codes, @tolerance) { @short_primers.has(index) }
+  }
+  claim @screens.size <= @panel.primers.size
+  claim every index, both in @screens {
+    binding.is_pattern(both[0].pattern, @panel.primers[index].codes, :forward)
+      and binding.is_pattern(both[1].pattern, @panel.primers[index].codes, :reverse)
+  }
 
 // Returns none if the primers expand to more than the searcher can hold.
 pub fn Finder.compile(panel: Panel, tolerance: Tolerance) -> Finder? {
@@ -121,6 +154,14 @@ pub spec fn Finder.searched_well(self, template: [u8], hits: [Hit]) -> Bool {
   }
 }
 
+// Whether the hit's needle would be at its place in this site.
+spec fn Hit.points_to(self, site: Site, strand: Strand, listed: [Needle]) -> Bool {
+  listed.get(@needle) is some(needle)
+    and needle.primer == site.primer
+    and needle.strand == strand
+    and site.start + needle.offset + needle.bases.size == @end
+}
+
 // Checks each hit as it's reported, so that the hits never take up memory.
 type Collector {
   finder: read Finder,
@@ -128,6 +169,36 @@ type Collector {
   forward: List<Site> = [],
   reverse: List<Site> = [],
   hits: ProofOnly<List<Hit>> = proof_only([]),
+}
+  claim every site in @forward { @is_real(site, :forward) }
+  claim every site in @reverse { @is_real(site, :reverse) }
+  claim every site: Site {
+    every strand: Strand {
+      if @is_real(site, strand)
+          and any hit in @hits { hit.points_to(site, strand, @finder.needles) } {
+        @has(site, strand)
+      }
+    }
+  }
+
+spec fn Collector.is_real(self, site: Site, strand: Strand) -> Bool {
+  site.is_real(strand, @finder.panel, @template, @finder.tolerance)
+}
+
+spec fn Collector.has(self, site: Site, strand: Strand) -> Bool {
+  match strand {
+    :forward => @forward.has(site)
+    :reverse => @reverse.has(site)
+  }
+}
+
+// Whether the primer's site at this place has been kept, if it has one there.
+spec fn Collector.has_tried(self, start: Int, primer: Int, strand: Strand) -> Bool {
+  every site: Site {
+    if site.start == start and site.primer == primer and @is_real(site, strand) {
+      @has(site, strand)
+    }
+  }
 }
 
 simd fn Collector.add(edit self, hit: Hit) {
@@ -139,18 +210,32 @@ simd fn Collector.add(edit self, hit: Hit) {
     primer_screen = @finder.screens[needle.primer][Int(needle.strand)]
     if not primer_screen.rules_out(@template, start, @finder.tolerance.mismatches) {
       @try_place(start, needle.primer, needle.strand)
+    } else {
+      prove @has_tried(start, needle.primer, needle.strand) by {
+        no_site_is_screened_out(self, primer_screen.pattern, start, needle.primer, needle.strand)
+      }
     }
   } else if @template[start..hit.end].equals_no_case_ascii(needle.bases) {
+    proof matching_site_is_real(
+      Site { start, end: hit.end, primer: needle.primer },
+      hit.needle,
+      @finder,
+      @template,
+    )
     @keep(Site { start, end: hit.end, primer: needle.primer }, needle.strand)
   } else {
     panic("the searcher reported a needle that isn't there")
   }
 
+  prove @has_tried(start, needle.primer, needle.strand)
   @hits = proof_only(@hits + [hit])
 }
 
 // Keeps the site that starts here, if there is one. The place may be partly outside the template.
 fn Collector.try_place(edit self, start: Int, primer: Int, strand: Strand) {
+  claim @has_tried(start, primer, strand)
+  claim (old @forward).is_prefix_of(@forward), (old @reverse).is_prefix_of(@reverse)
+
   codes = @finder.panel.primers[primer].codes
   end = start + codes.size
   if @template.slice(start, end) is some(letters)
@@ -159,7 +244,35 @@ fn Collector.try_place(edit self, start: Int, primer: Int, strand: Strand) {
   }
 }
 
+// Whether all of the primer's sites that start before `end` have been kept.
+spec fn Collector.has_tried_all(self, primer: Int, end: Int) -> Bool {
+  every site: Site {
+    every strand: Strand {
+      if site.start < end and site.primer == primer and @is_real(site, strand) {
+        @has(site, strand)
+      }
+    }
+  }
+}
+
+fn Collector.try_everywhere(edit self, primer: Int) {
+  claim @has_tried_all(primer, @template.size)
+  claim (old @forward).is_prefix_of(@forward), (old @reverse).is_prefix_of(@reverse)
+
+  for start in 0..@template.size {
+    invariant @has_tried_all(primer, start)
+    invariant (old @forward).is_prefix_of(@forward), (old @reverse).is_prefix_of(@reverse)
+
+    @try_place(start, primer, :forward)
+    @try_place(start, primer, :reverse)
+  }
+}
+
 fn Collector.keep(edit self, site: Site, strand: Strand) {
+  proved require @is_real(site, strand)
+  claim @has(site, strand)
+  claim (old @forward).is_prefix_of(@forward), (old @reverse).is_prefix_of(@reverse)
+
   match strand {
     :forward => @forward.push(site)
     :reverse => @reverse.push(site)
@@ -176,12 +289,14 @@ pub fn Finder.find(self, bases: [u8]) -> Sites {
 
   var collector = Collector { finder: self, template: bases }
   @searcher.each_end(bases, (end, needle) => collector.add(Hit { end, needle }))
-  for primer in @short_primers {
-    for start in 0..bases.size {
-      collector.try_place(start, primer, :forward)
-      collector.try_place(start, primer, :reverse)
+  for done, primer in @short_primers {
+    invariant every earlier in @short_primers[..done] {
+      collector.has_tried_all(earlier, bases.size)
     }
+
+    collector.try_everywhere(primer)
   }
 
+  proof every_site_is_kept(collector)
   Sites(take collector.forward, take collector.reverse, collector.hits)
 }
