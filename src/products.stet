@@ -32,6 +32,22 @@ pub spec fn Product.is_real(
     and tolerance.admits(right.codes, :reverse, template[@end - right.codes.size..@end])
 }
 
+// Allowing more mismatches never loses a product. The rest of its row doesn't depend on the limits.
+pub proof fn more_mismatches_lose_no_product(
+  product: Product,
+  panel: Panel,
+  template: [u8],
+  window: Window,
+  strict: Tolerance,
+  loose: Tolerance,
+) {
+  require strict.mismatches <= loose.mismatches
+  require strict.exact_end >= loose.exact_end or strict.mismatches == 0
+  claim if product.is_real(panel, template, window, strict) {
+    product.is_real(panel, template, window, loose)
+  }
+}
+
 // Which letters of each of a product's primers mismatch, counting from 1 at the primer's 3' end.
 pub data Mismatches { left: List<Int>, right: List<Int> }
 

@@ -283,7 +283,11 @@ pub fn Finder.find(self, bases: [u8]) -> Sites {
   // Each place where a primer binds is found once, on the right strand, and no other place is.
   claim if @searched_well(bases, result.hits) { result.are_exact(@panel, bases, @tolerance) }
 
-  // Even if the searcher is wrong, no site is false. Each hit is checked at run time.
+  // Even if the searcher is wrong, no site is false or kept twice. Each hit is checked at run time.
+  claim every site: Site {
+    result.forward.count_of(site) <= 1 and result.reverse.count_of(site) <= 1
+  }
+
   claim every site in result.forward { site.is_real(:forward, @panel, bases, @tolerance) }
   claim every site in result.reverse { site.is_real(:reverse, @panel, bases, @tolerance) }
 
