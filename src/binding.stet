@@ -99,14 +99,6 @@ pub proof fn exact_sites_bind(tolerance: Tolerance, primer: [Code], strand: Stra
   claim tolerance.admits(primer, strand, letters) == binds(primer, strand, upper_case(letters))
 
   if letters.size == primer.size {
-    prove every at, code in primer {
-      is_mismatch(primer, strand, letters, primer.size - at)
-        == not code.bases.bytes.has(match strand {
-          :forward => upper_case(letters)[at]
-          :reverse => partner(upper_case(letters)[letters.size - 1 - at])
-        })
-    }
-
     prove if tolerance.admits(primer, strand, letters) {
       every at in 0..primer.size { not is_mismatch(primer, strand, letters, primer.size - at) }
     } by {

@@ -143,11 +143,8 @@ pub proof fn a_part_is_no_more_ambiguous(codes: [Code], start: Int, end: Int) {
 
   if end < codes.size {
     a_part_is_no_more_ambiguous(codes[..codes.size - 1], start, end)
-    prove codes[..codes.size - 1][start..end] == codes[start..end]
   } else if start > 0 {
-    degeneracy_from_the_front(codes)
     a_part_is_no_more_ambiguous(codes[1..], start - 1, end - 1)
-    prove codes[1..][start - 1..end - 1] == codes[start..end]
   }
 }
 

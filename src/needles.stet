@@ -109,12 +109,7 @@ fn of_primer(primer: Int, codes: [Code], strand: Strand, tolerance: Tolerance) -
   pattern = strand.pattern(codes)
   cut = pieces.cut(pattern, tolerance.mismatches + 1)
   var needles = List<Needle>()
-  for index, piece in cut {
-    invariant every needle: Needle {
-      needles.count_of(needle)
-        == cut[..index].count(each => needle.spells(primer, strand, pattern, each))
-    }
-
+  for piece in cut {
     proof dna.a_part_is_no_more_ambiguous(pattern, piece.start, piece.end)
     needles.append(of_piece(primer, strand, pattern, piece))
   }
@@ -151,6 +146,7 @@ fn of_piece(primer: Int, strand: Strand, pattern: [Code], piece: Piece) -> List<
     .map(bases => Needle { bases, primer, strand, offset: piece.start })
 }
 
+// The letters under a piece that matches are one of the sequences that it stands for.
 proof fn some_needle_is_in(
   listed: [Needle],
   primer: Int,
@@ -182,12 +178,6 @@ proof fn some_needle_is_in(
 
     prove every at in 0..needle.bases.size {
       pattern[piece.start..piece.end][at].bases.bytes.has(needle.bases[at])
-    } by {
-      prove not dna.differs(pattern, letters, piece.start + at)
     }
-
-    prove needle.spells(primer, strand, pattern, piece)
-    prove listed.count_of(needle) > 0
-    prove listed.has(needle) and needle.is_in(letters)
   }
 }

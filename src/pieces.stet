@@ -12,6 +12,7 @@ pub spec fn are_apart(pieces: [Piece], end: Int) -> Bool {
   }
 }
 
+// If the last piece has a difference, too few are left for each of the others to have one.
 pub proof fn some_piece_matches(pieces: [Piece], codes: [Code], letters: [u8], end: Int) {
   require are_apart(pieces, end), dna.differences(codes, letters, 0, end) < pieces.size
   claim any piece in pieces { dna.differences(codes, letters, piece.start, piece.end) == 0 }
@@ -19,17 +20,8 @@ pub proof fn some_piece_matches(pieces: [Piece], codes: [Code], letters: [u8], e
   last = pieces[pieces.size - 1]
   if dna.differences(codes, letters, last.start, last.end) > 0 {
     dna.differences_add_up(codes, letters, 0, last.start, last.end)
-    dna.differences_add_up(codes, letters, 0, last.end, end)
-    all_end_before_the_last(pieces, end)
     some_piece_matches(pieces[..pieces.size - 1], codes, letters, last.start)
   }
-}
-
-proof fn all_end_before_the_last(pieces: [Piece], end: Int) {
-  require pieces.size > 0, are_apart(pieces, end)
-  claim are_apart(pieces[..pieces.size - 1], pieces[pieces.size - 1].start)
-
-  if pieces.size > 1 { all_end_before_the_last(pieces[..pieces.size - 1], end) }
 }
 
 // How much a letter narrows a search: five times the log, to base 2, of the odds against a match.

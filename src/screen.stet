@@ -37,7 +37,6 @@ pub inline fn Screen.rules_out(self, template: [u8], start: Int, limit: Int) -> 
     count += u8(@bits[at] != 0) & u8((@bits[at] & dna.base_bit(letters[at])) == 0)
   }
 
-  proof none_past_the_end(@pattern, site, width)
   count > limit
 }
 
@@ -46,12 +45,4 @@ proof fn bits_tell_matches(pattern: [Code], at: Int, letter: u8) {
     code.bits != 0
       and ((code.bits & dna.base_bit(letter)) != 0) == code.bases.bytes.has(letter.upper_ascii())
   }
-}
-
-proof fn none_past_the_end(pattern: [Code], site: [u8], end: Int) {
-  require end >= 0
-  claim dna.differences(pattern, site, 0, end) <= dna.differences(pattern, site, 0, pattern.size)
-
-  dna.differences_add_up(pattern, site, 0, min(end, pattern.size), max(end, pattern.size))
-  dna.no_differences(pattern, site, pattern.size, end)
 }

@@ -227,7 +227,6 @@ simd fn Collector.add(edit self, hit: Hit) {
     panic("the searcher reported a needle that isn't there")
   }
 
-  prove @has_tried(start, needle.primer, needle.strand)
   @hits = proof_only(@hits + [hit])
 }
 
@@ -293,13 +292,7 @@ pub fn Finder.find(self, bases: [u8]) -> Sites {
 
   var collector = Collector { finder: self, template: bases }
   @searcher.each_end(bases, (end, needle) => collector.add(Hit { end, needle }))
-  for done, primer in @short_primers {
-    invariant every earlier in @short_primers[..done] {
-      collector.has_tried_all(earlier, bases.size)
-    }
-
-    collector.try_everywhere(primer)
-  }
+  for primer in @short_primers { collector.try_everywhere(primer) }
 
   proof every_site_is_kept(collector)
   Sites(take collector.forward, take collector.reverse, collector.hits)
