@@ -2,12 +2,21 @@
 
 Predicts the PCR products that a set of primer pairs makes on the sequences in a FASTA file,
 including the unintended ones. Matches are exact, apart from letter case and the primers' ambiguity
-codes: there's no model of mismatches or melting temperature.
+codes, unless you allow a few mismatches with `--mismatches`. That only counts letters: it doesn't
+predict melting temperature or yield.
 
-Two things can hide a product with no warning, so that a pair is wrongly called ok:
+These can hide a product with no warning, so that a pair is wrongly called ok:
+- **A site with too many mismatches isn't found.** By default one is too many, and you can allow up
+  to three in each primer.
+- **Nor is one that mismatches at the primer's 3' end,** which by default is its last three letters.
+- **A site has no gaps,** so one with an inserted or a missing base isn't found. Nor is one that
+  hangs over an end of the template.
 - **Templates are linear.** A product across a plasmid's origin isn't found.
-- **An ambiguity code in a template matches nothing,** so a site with an N or an R in it isn't
-  found.
+- **An ambiguity code or an X in a template is always a mismatch,** even against a primer's N. So by
+  default a site with an N or an R in it isn't found.
+- **A product outside the size window,** which by default ends at 5,000 bases, isn't counted.
+
+To build it and try it:
 
     stet release -o out/amplicons
     out/amplicons example/primers.txt example/templates.fa
@@ -33,6 +42,8 @@ of a line is ignored, so files can be joined with `cat` as long as each ends wit
 | `--min-size N` | 1 | The shortest product to report |
 | `--max-size N` | 5000 | The longest product to report |
 | `--max-expansions N` | 4096 | How many sequences one ambiguous primer may stand for. More is an error |
+| `--mismatches N` | 0 | How many letters of each primer may mismatch, from 0 to 3. They don't count toward `--max-expansions` |
+| `--exact-end N` | 3 | How many letters at each primer's 3' end must match regardless. A primer that's no longer than this must match throughout |
 | `--full-names` | off | Name each template by its whole header, and not just the first word |
 
 ## The output
@@ -65,6 +76,29 @@ The exit code is 0 whatever the flags, 1 for a mistake in an input file, 2 for a
 file that can't be read, and 3 if the products or the verdicts couldn't be written. If the reader of
 the products goes away, as with `| head`, it's 141.
 
+## With mismatches
+    out/amplicons --mismatches 2 example/primers.txt example/templates.fa
+
+With `--mismatches` above 0, each row has three more columns:
+
+    template  start  end  length  kind  pair  left   right  mismatches  left_positions  right_positions
+    clone1    7      110  103     pair  m13   m13.F  m13.R  0           -               -
+    clone2    2      63   61      pair  t7    t7.F   t7.R   0           -               -
+    clone2    2      88   86      self  t7    t7.F   t7.F   0           -               -
+    rrs       2      91   89      pair  16s   16s.F  16s.R  3           10              17,19
+
+`mismatches` is the total for both ends. The positions say which letters of each primer mismatch,
+counting its 3' letter as 1. That's its last letter as you wrote it, whichever strand it binds.
+
+    pair  products  exact  self  cross  flags
+    m13          1      1     0      0  ok
+    t7           2      2     1      0  multiple-products,self-priming
+    16s          1      0     0      0  no-exact-product
+
+Products with mismatches are counted and flagged as any others are. `exact` is how many of the
+pair's `products` have none, and a pair that has products but no exact one is flagged
+`no-exact-product`.
+
 ## What's proved, and what's tested
 The proofs start from a line of the primer file and a template's bases, and stop at the values that
 go into a row or a verdict. They don't rule out a crash, or running out of memory.
@@ -75,26 +109,32 @@ Proved, for every input:
   first three cells, in order.
 - A pair's primers have the letters of those fields. A primer with valid letters is refused exactly
   when it's over the expansion limit, and nothing that's over your limit is ever expanded.
-- Each primer is searched for on both strands as every sequence that it stands for, and no other.
+- Without mismatches, each primer is searched for on both strands as every sequence that it stands
+  for, and no other. With them, every site within your two limits has a stretch that's searched for,
+  unless its primer is so short that it's tried at every place.
 - Each letter of a FASTA sequence line takes up one position, U is read as T, and any character
   within the line that isn't a code, an X, a space or a tab is refused.
 - A forward site makes one product with each reverse site that's wholly downstream and within the
   size window, and no other. A product's length is its end minus its start.
 - A product's kind is right, and it's credited to just the pairs that would make it by themselves.
+- A row's positions are exactly those that mismatch, in rising order. A product is counted as exact
+  just when a run without mismatches should make it.
 - A pair's counts are the numbers of its products of each kind among those that were found, and its
   flags follow from them. It has no flag only if it makes one product by itself, and that product
-  has both of its primers.
+  is exact and has both of its primers.
 - A run doesn't succeed unless the whole table of verdicts was written.
 
-Checked at run time: each match that the search library reports is compared with the template, and
-a false one would stop the program. From that check it's proved that no site or product is false: a
-row's left primer binds its template at the start, its right primer binds the other strand at the
-end, they don't overlap, and the product fits the window.
+Checked at run time: each match that the search library reports is compared with the template.
+Without mismatches a false one would stop the program, and with them the whole primer is compared,
+and a place that's outside your limits is dropped. From that check it's proved that no site is false
+or kept twice, and no product is false: within your two limits, a row's left primer binds its
+template at the start and its right primer binds the other strand at the end, they don't overlap,
+and the product fits the window.
 
-Proved if the search reports each match once: every binding site is found once, even if it overlaps
-another or is in lower case, and every product is counted once and has one row made. That the
-search does so is only tested, which covers the library, how it's set up, and passing on what it
-reports.
+Proved if the search reports every match: every site within your two limits is found, on either
+strand, even if it overlaps another or is in lower case, and every product is counted once and has
+one row made. So allowing more mismatches never loses a product. That the search does so is only
+tested, which covers the library, how it's set up, and passing on what it reports.
 
 Also only tested:
 - The table of what each code stands for, and which letter is which code.
@@ -103,18 +143,31 @@ Also only tested:
 - Which lines of the primer file are skipped or refused, and the order of a line's fields if it has
   no commas.
 - The templates' names, that `--full-names` changes nothing else in a run that succeeds, and that
-  every row has eight columns.
-- That the options become the window and the limit, and that a set of primers within the limit is
-  accepted by the search library.
-- That each row is printed, the text and the order of the rows and the verdicts, the primers' names,
-  and the exit codes.
+  every row has eight columns, or eleven with mismatches.
+- That the options become the window and the limits, and that a set of primers within the expansion
+  limit is accepted by the search library.
+- That each row is printed, the text and the order of the rows and the verdicts, a row's total of
+  mismatches, the primers' names, and the exit codes.
 
 The tests compare the whole command with a brute-force model on generated inputs, which have
-primers of up to 70 bases and templates with every letter that's allowed. They also compare the
-built command with regular expressions on 300,000 bases, and run it with 500 pairs on 50 million.
+primers of up to 70 bases, up to three mismatches, and templates with every letter that's allowed.
+They also compare the built command with regular expressions on 300,000 bases, or 40,000 with
+mismatches. They run it with 500 pairs on 50 million bases, and time it with 100 pairs and three
+mismatches on 250 million.
 A timed test checks that a primer that 40,000 pairs share doesn't slow a run down.
 
 One sequence is in memory at a time. 10,000 pairs on a billion random bases, in four sequences,
 took 4 seconds and 270 MB. Ambiguous primers cost up to about 1.5 KB for each sequence that they
 stand for, on each strand, and nothing limits the total: 1,000 pairs with six Ns in every primer
 took 6 to 10 GB.
+
+With mismatches, the time grows with the number of primers, and is longer for short or ambiguous
+ones. These are for 100 pairs on 250 million random bases, with `--mismatches 3`:
+
+| Each primer | Seconds | Memory |
+|-|-|-|
+| 20 letters | 9 | 240 MB |
+| 18 letters | 23 | 240 MB |
+| 60 letters, with or without six Ns | 1 | 260 MB |
+| 26 letters with six Ns | 17 | 250 MB |
+| 20 letters with six Ns, which makes 28 million products by chance | 135 | 400 MB |
