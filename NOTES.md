@@ -6,9 +6,9 @@ None.
 ## Rules that must always hold
 1. Every product that I'm shown has a forward site upstream of a reverse-complement site on the same
    sequence, and fits my size window. Every such pair of sites is shown, once.
-2. Every site within my two limits, `--mismatches` and `--exact-end`, is found once, and no other, on
-   either strand, even if it overlaps another or is in lower case. Its listed positions are exactly
-   those that mismatch.
+2. Every site within my two limits, `--mismatches` and `--exact-end`, is found once, and no other,
+   on either strand, even if it overlaps another or is in lower case. Its listed positions are
+   exactly those that mismatch.
 3. A product's length is its end minus its start.
 4. Taking the reverse complement twice gives back the original sequence.
 5. An ambiguous primer matches as every sequence that it stands for, and no other. One that's over
@@ -41,8 +41,8 @@ None.
   near its top. It also has to say that counting letters doesn't predict melting or yield.
 - With `--exact-end 0`, a primer with no more letters than `--mismatches` binds at every place, even
   in a run of Ns.
-- `--exact-end` is checked even with `--mismatches 0`, where it changes nothing. A number that
-  doesn't fit in 64 bits is a wrong option.
+- `--exact-end` is checked even with `--mismatches 0`, where it changes nothing. A number above
+  2^63 - 1 is a wrong option.
 - U is read as T, in primers and templates. Inosine (I) is refused: write N for it.
 - Any other character in a sequence, such as an alignment's `-`, is an error. Spaces, tabs, blank
   lines and lines that start with `;` are skipped.
