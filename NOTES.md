@@ -1,7 +1,16 @@
 # Notes
 
 ## Open questions about the spec
-None.
+1. **Should a product ever go more than once round a circle?** The ticket for `--circular` says to
+   read on "as far as `--max-size` allows". On a 3,486-base plasmid with a 900-base product, the
+   default of 5,000 would reach the same reverse site again, at 4,386 bases. That would show one
+   pair of sites twice, against rule 1, and flag a good pair `multiple-products`. So reading stops
+   after one lap, and no product is longer than its circle. That holds even if `--min-size` hides
+   the shorter product.
+2. **Should back-to-back primers whose sites overlap make a product?** Some ways to mutate or open a
+   plasmid use them, and copy all of it and the overlap again. The ticket says that two sites may
+   touch but not overlap, so for now they make none. If they only touch, the product is the whole
+   circle.
 
 ## Rules that must always hold
 1. Every product that I'm shown has a forward site upstream of a reverse-complement site on the same
@@ -22,10 +31,14 @@ None.
 9. A byte-order mark at the start of a line never changes the answer.
 10. Allowing more mismatches never loses a product or changes its values. The rows with 0 mismatches
     are exactly the products of a run without the option.
+11. `--circular` never loses or changes a row of the linear run.
+12. Where a circle was cut doesn't matter: beginning it at another base changes only starts, ends
+    and the order of the rows.
 
 ## Other rules
 - A product's two sites may touch, but not overlap: the forward site ends at or before the start of
-  the reverse site.
+  the reverse site. On a circle, the reverse site also ends by the time that the forward site comes
+  round again.
 - All pairs share one tube, so primers from different pairs make `cross` products. These are flagged
   for both pairs, but don't count toward "no product" or "more than one".
 - Products are counted for the whole file, and not for each template.
@@ -33,12 +46,15 @@ None.
   a pair r takes `cross-priming` off p and q.
 - By default, the size window is 1 to 5,000 bases inclusive, and the expansion limit is 4,096. That
   limit is for each primer, with no total.
-- Templates are linear, so no product crosses a plasmid's origin.
+- Templates are linear unless `--circular` is given, and then each is a circle of its own, whatever
+  its header says. A site or a product may cross its origin. `start` is always below the template's
+  size, and `end` goes on counting past it.
 - An ambiguity code or an X in a template takes up a position, and is always a mismatch, even
   against a primer's N.
-- A site is as long as its primer and lies wholly within the template, with no gaps. This rule, the
-  two above and the limits on mismatches can each hide a product, so README.md has to give them all
-  near its top. It also has to say that counting letters doesn't predict melting or yield.
+- A site is as long as its primer, has no gaps, and can't hang over an end of a linear template.
+  This rule, the two above, the one lap of a circle and the limits on mismatches can each hide a
+  product, so README.md has to give them all near its top. It also has to say that counting letters
+  doesn't predict melting or yield.
 - With `--exact-end 0`, a primer with no more letters than `--mismatches` binds at every place, even
   in a run of Ns.
 - `--exact-end` is checked even with `--mismatches 0`, where it changes nothing. A number above
