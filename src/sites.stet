@@ -7,6 +7,7 @@ import ./dna { Code }
 import ./needles { Needle }
 import ./panel { Panel }
 import ./screen { Screen }
+import ./topology
 
 // `start` counts from 0, and `end` is just past the last base. `primer` is an index.
 pub data Site { start: Size, end: Size, primer: Int } where start < end
@@ -22,6 +23,10 @@ pub spec fn Site.is_real(
   @end <= template.size
     and panel.primers.get(@primer) is some(primer)
     and tolerance.admits(primer.codes, strand, template[@start..@end])
+}
+
+fn Site.moved(self, distance: Int) -> Site {
+  Site { start: @start + distance, end: @end + distance, primer: @primer }
 }
 
 // What the searcher reports: the needle with this index ends here.
@@ -94,6 +99,7 @@ pub spec fn Sites.are_exact(self, panel: Panel, template: [u8], tolerance: Toler
 pub type Finder {
   pub readonly panel: read Panel,
   pub readonly tolerance: Tolerance,
+  pub readonly longest_primer: Size,
   searcher: multi_search.Searcher,
   needles: List<Needle>,
   short_primers: List<Int>,
@@ -137,7 +143,8 @@ pub fn Finder.compile(panel: Panel, tolerance: Tolerance) -> Finder? {
     []
   }
 
-  Finder { panel, tolerance, searcher, needles: listed, short_primers, screens }
+  longest_primer = panel.primers.map(primer => primer.codes.size).max() else 0
+  Finder { panel, tolerance, longest_primer, searcher, needles: listed, short_primers, screens }
 }
 
 spec fn Hit.is_real(self, listed: [Needle], template: [u8]) -> Bool {
@@ -296,4 +303,25 @@ pub fn Finder.find(self, bases: [u8]) -> Sites {
 
   proof every_site_is_kept(collector)
   Sites(take collector.forward, take collector.reverse, collector.hits)
+}
+
+// Returns the sites of a circle, counting on past its origin: those that start in the first lap,
+// and the second lap's reverse sites that start within `reach` of the origin. Only the few bases
+// around the origin are copied or searched again.
+pub fn Finder.find_on_circle(self, bases: [u8], reach: Size) -> Sites {
+  seam = topology.seam(bases, @longest_primer)
+  around = @find(seam)
+  var sites = @find(bases)
+  second_lap = sites.reverse.filter(site => site.start < reach).map(site => site.moved(bases.size))
+
+  var forward = take sites.forward, reverse = take sites.reverse
+  forward.append(across_origin(around.forward, seam.size / 2, bases.size))
+  reverse.append(across_origin(around.reverse, seam.size / 2, bases.size))
+  reverse.append(second_lap)
+  Sites(forward, reverse, sites.hits)
+}
+
+// Returns those of a seam's sites that lie across its middle, at their places on the circle.
+fn across_origin(sites: [Site], middle: Size, circle_size: Size) -> List<Site> {
+  sites.filter(site => site.start < middle < site.end).map(site => site.moved(circle_size - middle))
 }

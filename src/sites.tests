@@ -2,6 +2,10 @@ import random
 import ./binding { MismatchLimit }
 import ./panel
 
+fn panel_of(primers: [Str]) -> Panel {
+  panel.parse(primers.map(letters => "{letters} {letters} {letters}").join("\n"), 4096)
+}
+
 // Lists the forward sites and then the reverse ones, each as PRIMER:START-END.
 fn found(
   primers: [Str],
@@ -9,8 +13,7 @@ fn found(
   mismatches: MismatchLimit = 0,
   exact_end: Size = 0,
 ) -> (Text, Text) {
-  lines = primers.map(letters => "{letters} {letters} {letters}")
-  tube = panel.parse(lines.join("\n"), 4096)
+  tube = panel_of(primers)
   finder =
     Finder.compile(tube, Tolerance { mismatches, exact_end }) else panic("the primers are small")
   sites = finder.find(bases)
@@ -66,6 +69,44 @@ test "a primer whose letters may all mismatch binds everywhere" {
   expect found(["AC"], "NXG", 2) == ("0:0-2 0:1-3", "0:0-2 0:1-3")
   expect found(["AC"], "NCGN", 2, 1) == ("0:0-2", "0:2-4")
   expect found(["ACG"], "NN", 3) == ("", "")
+}
+
+fn found_on_circle(
+  primers: [Str],
+  bases: Str,
+  reach: Size = 0,
+  mismatches: MismatchLimit = 0,
+) -> (Text, Text) {
+  tube = panel_of(primers)
+  finder =
+    Finder.compile(tube, Tolerance { mismatches, exact_end: 0 }) else panic("the primers are small")
+  sites = finder.find_on_circle(bases, reach)
+  (describe(sites.forward), describe(sites.reverse))
+}
+
+test "a circle's site is found once on either strand, wherever the origin is" {
+  cut = each(0..12)
+  (top, bottom) = ("AACGGTCAcccc", "TGACCGTTcccc")
+  start = (12 - cut) % 12
+  expected = "1:{start}-{start + 8}"
+  expect found_on_circle(["TTT", "AACGGTCA"], top[cut..] + top[..cut]) == (expected, "")
+  expect found_on_circle(["TTT", "AACGGTCA"], bottom[cut..] + bottom[..cut]) == ("", expected)
+}
+
+test "a site across the origin may mismatch on either side of it" {
+  expect found_on_circle(["AACGGTCA"], "GTNAccccANCG", mismatches: 2) == ("0:8-16", "")
+  expect found_on_circle(["AACGGTCA"], "GTNAccccANCG", mismatches: 1) == ("", "")
+  expect found_on_circle(["AC"], "NXG", mismatches: 2) == ("0:0-2 0:1-3 0:2-4", "0:0-2 0:1-3 0:2-4")
+}
+
+test "a circle's reverse sites come up again, as far as they're asked for" {
+  expect found_on_circle(["AAC"], "GTTAACGTTc", 6) == ("0:3-6", "0:0-3 0:6-9 0:10-13")
+  expect found_on_circle(["AAC"], "GTTAACGTTc", 99) == ("0:3-6", "0:0-3 0:6-9 0:10-13 0:16-19")
+}
+
+test "a circle may be empty, or shorter than a primer" {
+  expect found_on_circle(["AAC"], "", 99, mismatches: each(0, 3)) == ("", "")
+  expect found_on_circle(["AACGGTCA", "AAC"], "ACA", 99) == ("1:2-5", "")
 }
 
 test "each site is kept once, in an order that doesn't depend on how it was found" {

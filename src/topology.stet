@@ -1,0 +1,17 @@
+// Whether a template is a line or a circle, and how a circle reads across its origin.
+
+pub type Topology = linear | circular
+
+// The letters that sites and products are laid along. Nothing starts after a circle's first lap or
+// is longer than one, so two laps hold everything.
+pub spec fn Topology.unrolled(self, bases: [u8]) -> [u8] {
+  match self {
+    :linear => bases
+    :circular => bases + bases
+  }
+}
+
+// Returns the bases around a circle's origin: up to `reach` before it, and as many after it.
+pub fn seam(bases: [u8], reach: Size) -> List<u8> {
+  concat([bases.last_items(reach), bases.first_items(reach)])
+}
