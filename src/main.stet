@@ -11,6 +11,7 @@ import ./predict { Predictor }
 import ./products { Window }
 import ./report
 import ./sites { Finder }
+import ./topology { Topology }
 
 // Predicts the PCR products that a set of primer pairs makes on the sequences in a FASTA file.
 data Options {
@@ -21,6 +22,7 @@ data Options {
   max_expansions: Positive = 4096,  // how many sequences an ambiguous primer may stand for
   mismatches: MismatchLimit = 0,  // how many letters of each primer may mismatch, up to 3
   exact_end: LetterCount = 3,  // how many letters at each primer's 3' end must match regardless
+  circular: Bool,  // read every template as a circle, whose last base is followed by its first
   full_names: Bool,  // name each template by its whole header, and not just the first word
 } where min_size <= max_size, "--min-size is above --max-size"
 
@@ -73,7 +75,8 @@ fn run(options: Options) {
   finder = Finder.compile(tube, tolerance)
     else fail Failure.bad_input("the primers stand for too many sequences to search for at once")
   window = Window { min: options.min_size, max: options.max_size }
-  var predictor = Predictor(finder, window)
+  shape: Topology = if options.circular { :circular } else { :linear }
+  var predictor = Predictor(finder, window, shape)
 
   io.with_stdout(print => {
     reader = open_templates(options.templates)

@@ -7,24 +7,27 @@ import ./panel { Panel }
 import ./products { Mismatches, Product, Window, makes_product }
 import ./report
 import ./sites { Finder, Site, Sites }
+import ./topology { Topology }
 import ./verdicts { Tally }
 
 // `tally` has the products of all the templates so far.
 pub type Predictor {
   pub readonly finder: read Finder,
   pub readonly window: Window,
+  pub readonly topology: Topology,
   pub readonly tally: Tally,
 }
   claim @tally.panel == @finder.panel
 
-pub fn Predictor.new(finder: Finder, window: Window) -> Predictor {
+pub fn Predictor.new(finder: Finder, window: Window, topology: Topology) -> Predictor {
   claim result.window == window,
+    result.topology == topology,
     result.finder.panel == finder.panel,
     result.finder.tolerance == finder.tolerance,
     result.tally.products.is_empty(),
     result.tally.exact_products.is_empty()
 
-  Predictor { finder, window, tally: Tally(finder.panel) }
+  Predictor { finder, window, topology, tally: Tally(finder.panel) }
 }
 
 // Counts each of the template's products, and prints its row.
@@ -72,14 +75,20 @@ pub fn Predictor.add<E>(edit self, template: Template, print: fn([u8]) fails E) 
     report.product_row.calls.size == @tally.products.size - old @tally.products.size
   }
 
-  found = @finder.find(template.bases)
+  // On a circle, a longer product would overlap itself, or be a second one from the same two sites.
+  window = @window.up_to(template.bases.size) else return
+  found = match @topology {
+    :linear => @finder.find(template.bases)
+    :circular => @finder.find_on_circle(template.bases, window.max)
+  }
+
   for done, site in found.forward {
     invariant @tally.products
-      == old @tally.products + products_from(found.forward[..done], found.reverse, @window)
+      == old @tally.products + products_from(found.forward[..done], found.reverse, window)
     invariant report.product_row.calls.size == @tally.products.size - old @tally.products.size
 
     spec earlier = @tally.products
-    batch = products.starting_at(site, found, @window)
+    batch = products.starting_at(site, found, window)
     for at, product in batch {
       invariant @tally.products == earlier + batch[..at]
       invariant report.product_row.calls.size == @tally.products.size - old @tally.products.size

@@ -1,12 +1,19 @@
 // Pairs up a template's binding sites into products.
-import ./binding { Tolerance, mismatched }
+import ./binding { Strand, Tolerance, mismatched }
+import ./dna { Code }
 import ./panel { Panel }
 import ./sites { Site, Sites }
 
 // The sizes that are reported, including both ends.
 pub data Window { min: Size, max: Size } where min <= max
 
-// `left` and `right` are the indexes of the primers at its two ends.
+// Returns the part of the window that's no longer than `size`, if any is.
+pub fn Window.up_to(self, size: Size) -> Window? {
+  if size < @min { none } else { Window { min: @min, max: min(@max, size) } }
+}
+
+// `left` and `right` are the indexes of the primers at its two ends. On a circle, `end` goes on
+// counting past the origin.
 pub data Product { start: Size, end: Size, left: Int, right: Int } where start < end
 
 pub fn Product.length(self) -> Int {
@@ -67,8 +74,19 @@ pub fn Product.mismatches(self, panel: Panel, template: [u8]) -> Mismatches {
   left = panel.primers[@left].codes
   right = panel.primers[@right].codes
   Mismatches {
-    left: binding.mismatch_positions(left, :forward, template[@start..@start + left.size]),
-    right: binding.mismatch_positions(right, :reverse, template[@end - right.size..@end]),
+    left: positions_at(left, :forward, template, @start),
+    right: positions_at(right, :reverse, template, @end - right.size),
+  }
+}
+
+// On a circle, the site may lie across the origin or after it.
+fn positions_at(primer: [Code], strand: Strand, template: [u8], start: Int) -> List<Int> {
+  from = if start < template.size { start } else { start - template.size }
+  overhang = from + primer.size - template.size
+  if overhang > 0 {
+    binding.mismatch_positions(primer, strand, concat([template[from..], template[..overhang]]))
+  } else {
+    binding.mismatch_positions(primer, strand, template[from..from + primer.size])
   }
 }
 

@@ -1,0 +1,134 @@
+// These tests run the real main with --circular.
+import server/scenarios { run_command }
+import ./main
+
+const m13 = "m13 GTAAAACGACGG CAGGAAACAGCT\n"
+
+// The lines below each header, with one space between cells.
+data Outcome { rows: List<Text> = [], verdicts: List<Text> = [] }
+
+fn cells(output: Str) -> List<Text> {
+  output.lines()[1..].map(line => line.words().list().join(" "))
+}
+
+fn predict(primers: Str, templates: Str, options: Str) -> Outcome {
+  var outcome = Outcome {}
+  scenarios.run(main.main, autostart: false, files: [("primers", primers)], () => {
+    result = run_command("{options} primers -", input: templates)
+    expect result.exit_code == 0
+    outcome = Outcome { rows: cells(result.stdout), verdicts: cells(result.stderr) }
+  })
+
+  outcome
+}
+
+test "a product across the origin is found with the option, whatever the header says"
+    with scenarios {
+  templates = ">p1 circular\nCCTCATGCAATTCAGCTGTTTCCTGAAAACCATGTCCGTAATGTAGGCGAAATAGTAAAC\n"
+    + "CATTTGTAAAACGACGGTTT\n"
+  outcome = predict(m13, templates, "--circular --max-size 50")
+  expect outcome.rows == ["p1 65 105 40 pair m13 m13.F m13.R"]
+  expect outcome.verdicts == ["m13 1 0 0 ok"]
+  expect predict(m13, templates, "--max-size 50") == Outcome { verdicts: ["m13 0 0 0 no-product"] }
+}
+
+test "the origin may be within either site, between them or at an end" with scenarios {
+  templates =
+    ">a\nTAAAACGACGGTACGGAGGATACCAAAAGCTGTTTCCTGTTCCTCCTTATTCAGGACCTAACCTGAGGTAAACCAGGTCG\n"
+      + ">b\ngtacggaggataccaaaagctgtttcctgttcctccttattcaggacctaacctgaggtaaaccaggtcgtaaaacgacg\n"
+      + ">c\nGCTGTTTCCTGTTCCTCCTTATTCAGGACCTAACCTGAGGTAAACCAGGTCGTAAAACGACGGTACGGAGGATACCAAAA\n"
+      + ">d\nGTTCCTCCTTATTCAGGACCTAACCTGAGGTAAACCAGGTCGTAAAACGACGGTACGGAGGATACCAAAAGCTGTTTCCT\n"
+      + ">e\nTTCCTCCTTATTCAGGACCTAACCTGAGGTAAACCAGGTCGTAAAACGACGGTACGGAGGATACCAAAAGCTGTTTCCTG\n"
+      + ">f\nGTAAAACGACGGTACGGAGGATACCAAAAGCTGTTTCCTGTTCCTCCTTATTCAGGACCTAACCTGAGGTAAACCAGGTC\n"
+  outcome = predict(m13, templates, "--circular --max-size 50")
+  expect outcome.rows == [
+    "a 79 119 40 pair m13 m13.F m13.R",
+    "b 69 109 40 pair m13 m13.F m13.R",
+    "c 51 91 40 pair m13 m13.F m13.R",
+    "d 41 81 40 pair m13 m13.F m13.R",
+    "e 40 80 40 pair m13 m13.F m13.R",
+    "f 0 40 40 pair m13 m13.F m13.R",
+  ]
+  expect outcome.verdicts == ["m13 6 0 0 multiple-products"]
+}
+
+test "the size window holds across the origin" with scenarios {
+  templates =
+    ">n39\nCCCTTATAGCTGTTTCCTGAAAAGCTGTTGCACCTAGCCAAGTTCAACGGCAGCTGCAATGTAAAACGACGGTCTCCGCC\n"
+      + ">n40\nGCAATGACAGCTGTTTCCTGGGATATATATTAAAAAGTGTTTTAAGATACATTGAGGCCCGTAAAACGACGGGGAAATAG\n"
+      + ">n41\nTCCTCGCCCAGCTGTTTCCTGTGAAGCATTGCTTTGTGAAGAGGGACTTCAGCCAATAGAGTAAAACGACGGGTTCGTGC\n"
+      + ">n42\nCCGGCTCATTAGCTGTTTCCTGCTTCATGTGCAACCTAGGGAGAATGTGTACATACGCTCGTAAAACGACGGCCTGCATA\n"
+  outcome = predict(m13, templates, "--circular --min-size 40 --max-size 41")
+  expect outcome.rows
+    == ["n40 60 100 40 pair m13 m13.F m13.R", "n41 60 101 41 pair m13 m13.F m13.R"]
+  expect outcome.verdicts == ["m13 2 0 0 multiple-products"]
+}
+
+test "two sites may touch at the origin, but not overlap" with scenarios {
+  templates = ">touch\nGGGAACTGACCTTTACTGCGGTCGCGTCTAATAATATACATTTGCTTCGTAAAACGACGG\n"
+    + ">overlap\nGGAACTGACCTGTTGACTAGCAACCCAGGGCTATAGCTATTCCCCCCGGTAAAACGACGG\n"
+  outcome = predict("back GTAAAACGACGG AGGTCAGTTCCC", templates, "--circular --max-size 50")
+  expect outcome.rows == ["touch 48 72 24 pair back back.F back.R"]
+  expect outcome.verdicts == ["back 1 0 0 ok"]
+}
+
+test "a site across the origin has its mismatches listed, and its exact end has to match"
+    with scenarios {
+  templates =
+    ">a\nCGCCGGCGGCCCACCCAGTATTAGCTGTTTCCTTCCTAACGGAGCATAAATCCCACCCGAACTAAGTTTGTCGAGTCAAA\n"
+      + ">b\nTTACTGGGGACTCGGTCTCCAGGTAAGACGGGCTCATTCATAAACGGTAAAACGACGGACCTTGGTCCAAGATCAGCTTT\n"
+      + ">c\nCGAAGGTTACTAAGGGGTATAAAGCTGTTTCCTGTCTTCTATTTGTGGGTGGGAACACTTAGTAGACTTGCAATGTAAAA\n"
+  outcome = predict(m13, templates, "--circular --max-size 50 --mismatches 2")
+  expect outcome.rows
+    == ["a 74 114 40 pair m13 m13.F m13.R 3 4,10 12", "b 46 86 40 pair m13 m13.F m13.R 2 - 5,9"]
+  expect outcome.verdicts == ["m13 2 0 0 0 no-exact-product,multiple-products"]
+}
+
+test "each template is a circle of its own, and makes self and cross products too" with scenarios {
+  templates = ">self\nATTCCGTCGTTTTACACAGCAGTCTTGTGCGCCTAGGGGCGCCCCGTAAAACGACGGCCA\n"
+    + ">empty\n"
+    + ">cross\nACGAAGCTGTTTCCTGACCGTTGCGGTCAATCTTGTCGCGTAATACGACTCAAAAGGTAA\n"
+    + ">x\nGCTGATGAATTTGAAGCAGTGGCCGGGAGTGTGTGCTCAGGAGTTCTAATACGACTCAGT\n"
+    + ">y\nCCGCAATAACTAGCCATGACACGATAGAGAGAGAACATCCTGTTGGGCTTAATGATATAG\n"
+  outcome = predict(m13 + "t7 TAATACGACTCA GCTAGTTATTGC", templates, "--circular --max-size 50")
+  expect outcome.rows == ["self 45 75 30 self m13 m13.F m13.F", "cross 40 76 36 cross - t7.F m13.R"]
+  expect outcome.verdicts
+    == ["m13 1 1 1 self-priming,cross-priming", "t7 0 0 1 no-product,cross-priming"]
+}
+
+test "the default window reaches across a plasmid's origin, from the other strand" with scenarios {
+  plasmid = "{"a".repeat(488)}CCGTCGTTTTAC{"a".repeat(4300)}CAGGAAACAGCT{"a".repeat(388)}"
+  expect predict(m13, ">clone\n{plasmid}", "--circular")
+    == Outcome { rows: ["clone 4800 5700 900 pair m13 m13.R m13.F"], verdicts: ["m13 1 0 0 ok"] }
+}
+
+test "two sites make one product, even if the window has room for another lap" with scenarios {
+  plasmid = "GTAAAACGACGG{"a".repeat(879)}AGCTGTTTCCTG{"a".repeat(2583)}"
+  cut = each(0, 1, 11, 12, 500, 891, 902, 903, 3485)
+  start = (3486 - cut) % 3486
+  templates = ">clone\n{plasmid[cut..]}{plasmid[..cut]}"
+  expect predict(m13, templates, "--circular {each("", "--max-size {1 << 56}")}") == Outcome {
+    rows: ["clone {start} {start + 903} 903 pair m13 m13.F m13.R"],
+    verdicts: ["m13 1 0 0 ok"],
+  }
+
+  expect predict(m13, templates, "--circular --min-size 904").rows.is_empty()
+}
+
+test "primers that face away make the whole circle if they touch, and nothing if they overlap"
+    with scenarios {
+  templates = ">touch\nccAGCTGTTTCCTGGTAAAACGACGGcc\n>overlap\nccAGCTGTTTCCTGTAAAACGACGGcc\n"
+  expect predict(m13, templates, "--circular").rows == ["touch 14 42 28 pair m13 m13.F m13.R"]
+}
+
+test "a circle that's too small for two sites makes nothing" with scenarios {
+  expect predict("p AT AT", ">a\nA\n>b\nTA\n>c\nTAT\n>d\nTATA", "--circular").rows
+    == ["d 1 5 4 self p p.F p.F", "d 3 7 4 self p p.F p.F"]
+}
+
+test "tied rows are in the order of their ends, on whichever side of the origin a site starts"
+    with scenarios {
+  primers = "p GGAGG TGTAATT\nq GGAGG GT"
+  expect predict(primers, ">t\nTACAgGGAGGAAT", "--circular").rows
+    == ["t 5 16 11 pair q p.F q.R", "t 5 17 12 pair p p.F p.R"]
+}
