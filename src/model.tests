@@ -10,7 +10,7 @@ const code_bases: List<Text> = [
 ]
 
 data Pair { name: Text, forward: Text, reverse: Text }
-data Limits { min: Int, max: Int, mismatches: Int, exact_end: Int }
+data Limits { min: Int, max: Int, mismatches: Int, exact_end: Int, is_circular: Bool = false }
 
 data Product {
   template: Int,
@@ -44,24 +44,31 @@ fn other_strand(bases: [u8]) -> List<u8> {
   bases.reversed().map(base => if "ACGT".find(base) is some(at) { "TGCA".bytes[at] } else { base })
 }
 
+// The bases that come up in reading on from `start`. On a circle, that's each of them once.
+fn read_from(bases: [u8], start: Int, limits: Limits) -> List<u8> {
+  size = if limits.is_circular { bases.size } else { bases.size - start }
+  List.filled_by(size, offset => bases[(start + offset) % bases.size])
+}
+
 // Tries every span with every two primers. The right primer has to read along the other strand.
 fn model_products(pairs: [Pair], templates: [Text], limits: Limits) -> List<Product> {
   primers = Set.of(pairs.map(pair => pair.forward) + pairs.map(pair => pair.reverse))
   var found = List<Product>()
   for template, text in templates {
-    top = text.bytes.upper_ascii().replace("U", "T")
-    bottom = other_strand(top)
-    for start in 0..top.size {
+    bases = text.bytes.upper_ascii().replace("U", "T")
+    for start in 0..bases.size {
+      top = read_from(bases, start, limits)
       for left in primers {
-        left_positions = site_at(left, top, start, limits) else continue
-        for end in start..=top.size {
+        left_positions = site_at(left, top, 0, limits) else continue
+        bottom = other_strand(top)
+        for length in 0..=top.size {
           for right in primers {
-            fits = left.size + right.size <= end - start and limits.min <= end - start <= limits.max
-            if fits and site_at(right, bottom, top.size - end, limits) is some(right_positions) {
+            fits = left.size + right.size <= length and limits.min <= length <= limits.max
+            if fits and site_at(right, bottom, top.size - length, limits) is some(right_positions) {
               found.push(Product {
                 template,
                 start,
-                end,
+                end: start + length,
                 left,
                 right,
                 left_positions,
@@ -184,6 +191,7 @@ data Case { pairs: List<Pair>, templates: List<Text>, limits: Limits }
 
 fn Limits.options(self) -> Text {
   "--min-size {@min} --max-size {@max} --mismatches {@mismatches} --exact-end {@exact_end}"
+    + if @is_circular { " --circular" } else { "" }
 }
 
 fn expect_agreement(edit rng: random.Rng, case: Case) {
@@ -312,12 +320,13 @@ test "allowing more mismatches only adds rows, and leaves the others in order" (
   var rng = random.new(seed)
   fewer = rng.below(3)
   more = fewer + 1 + rng.below(3 - fewer)
-  Case { pairs, templates, limits } = if rng.below(2) == 0 {
+  Case { pairs, templates, limits: linear } = if rng.below(2) == 0 {
     draw_short_case(edit rng, more)
   } else {
     draw_long_case(edit rng, more)
   }
 
+  limits = Limits { ..linear, is_circular: each(false, true) }
   primers = primer_file(edit rng, pairs)
   fasta = fasta_file(edit rng, templates)
   scenarios.run(main.main, autostart: false, files: [("primers", primers)], () => {
@@ -333,6 +342,81 @@ test "allowing more mismatches only adds rows, and leaves the others in order" (
     expect kept.map(row => row[..columns].join("\t"))
       == strict.stdout.lines()[1..].map(line => "{line}")
   })
+}
+
+fn recut(template: Str, cut: Int) -> Text { template[cut..] + template[..cut] }
+
+fn draw_cut(edit rng: random.Rng, template: Str) -> Int { rng.below(template.size + 1) }
+
+// Each circle is cut anew, so that a long primer's site can lie across the origin.
+fn draw_circular_case(edit rng: random.Rng, has_long_primers: Bool) -> Case {
+  mismatches = if rng.below(2) == 0 { 0 } else { 1 + rng.below(3) }
+  Case { pairs, templates, limits } = if has_long_primers {
+    draw_long_case(edit rng, mismatches)
+  } else {
+    draw_short_case(edit rng, mismatches)
+  }
+
+  Case {
+    pairs,
+    templates: templates.map(template => recut(template, draw_cut(edit rng, template))),
+    limits: Limits { ..limits, is_circular: true },
+  }
+}
+
+test "circles' products and verdicts match the model's" (seed: u64) with scenarios {
+  var rng = random.new(seed)
+  case = draw_circular_case(edit rng, each(false, true))
+  expect_agreement(edit rng, case)
+}
+
+data Row { template: Int, start: Int, end: Int, rest: Text }
+
+// Returns the rows, and the text of the verdicts.
+fn run_case(edit rng: random.Rng, case: Case) -> (List<Row>, Text) {
+  primers = primer_file(edit rng, case.pairs)
+  fasta = fasta_file(edit rng, case.templates)
+  var rows = List<Row>(), verdicts = ""
+  scenarios.run(main.main, autostart: false, files: [("primers", primers)], () => {
+    result = run_command("primers - {case.limits.options()}", input: fasta)
+    expect result.exit_code == 0
+    verdicts = result.stderr
+    rows = result.stdout.lines()[1..].map(line => {
+      cells = line.split('\t').list()
+      numbers = cells[..3].map(cell => cell.trim_prefix("t").to_int() else panic("not a number"))
+      Row { template: numbers[0], start: numbers[1], end: numbers[2], rest: cells[3..].join(" ") }
+    })
+  })
+
+  (rows, verdicts)
+}
+
+test "--circular only adds the rows that cross an origin, and leaves the others in order" (
+  seed: u64,
+) with scenarios {
+  var rng = random.new(seed)
+  case = draw_circular_case(edit rng, each(false, true))
+  (circular, _) = run_case(edit rng, case)
+  (linear, _) =
+    run_case(edit rng, Case { ..case, limits: Limits { ..case.limits, is_circular: false } })
+  expect circular.filter(row => row.end <= case.templates[row.template].size) == linear
+}
+
+test "cutting a circle elsewhere only moves its rows" (seed: u64) with scenarios {
+  var rng = random.new(seed)
+  case = draw_circular_case(edit rng, each(false, true))
+  cuts = case.templates.map(template => draw_cut(edit rng, template))
+  templates = List.filled_by(cuts.size, index => recut(case.templates[index], cuts[index]))
+  (rows, verdicts) = run_case(edit rng, case)
+  (new_rows, new_verdicts) = run_case(edit rng, Case { ..case, templates })
+  expect new_verdicts == verdicts
+
+  moved = rows.map(row => {
+    start = (row.start - cuts[row.template]).floor_mod(templates[row.template].size)
+    Row { ..row, start, end: start + row.end - row.start }
+  })
+
+  expect new_rows == moved.sorted_by(row => (row.template, row.start))
 }
 
 fn expansion_count(primer: Str) -> Int {
