@@ -3,6 +3,7 @@ import ./binding { Strand, Tolerance, mismatched }
 import ./dna { Code }
 import ./panel { Panel }
 import ./sites { Site, Sites }
+import ./topology
 
 // The sizes that are reported, including both ends.
 pub data Window { min: Size, max: Size } where min <= max
@@ -79,14 +80,12 @@ pub fn Product.mismatches(self, panel: Panel, template: [u8]) -> Mismatches {
   }
 }
 
-// On a circle, the site may lie across the origin or after it.
-fn positions_at(primer: [Code], strand: Strand, template: [u8], start: Int) -> List<Int> {
-  from = if start < template.size { start } else { start - template.size }
-  overhang = from + primer.size - template.size
-  if overhang > 0 {
-    binding.mismatch_positions(primer, strand, concat([template[from..], template[..overhang]]))
+inline fn positions_at(primer: [Code], strand: Strand, template: [u8], start: Int) -> List<Int> {
+  end = start + primer.size
+  if end <= template.size {
+    binding.mismatch_positions(primer, strand, template[start..end])
   } else {
-    binding.mismatch_positions(primer, strand, template[from..from + primer.size])
+    binding.mismatch_positions(primer, strand, topology.past_origin(template, start, end))
   }
 }
 

@@ -15,3 +15,8 @@ pub spec fn Topology.unrolled(self, bases: [u8]) -> [u8] {
 pub fn seam(bases: [u8], reach: Size) -> List<u8> {
   concat([bases.last_items(reach), bases.first_items(reach)])
 }
+
+// Returns a stretch of a circle that ends in its second lap.
+pub fn past_origin(bases: [u8], start: Size, end: Size) -> List<u8> {
+  concat([bases[min(start, bases.size)..], bases[max(start - bases.size, 0)..end - bases.size]])
+}
