@@ -14,45 +14,52 @@ import ./verdicts { Tally }
 pub type Predictor {
   pub readonly finder: read Finder,
   pub readonly window: Window,
-  pub readonly topology: Topology,
+  pub readonly shape: Topology,
   pub readonly tally: Tally,
 }
   claim @tally.panel == @finder.panel
 
-pub fn Predictor.new(finder: Finder, window: Window, topology: Topology) -> Predictor {
+pub fn Predictor.new(finder: Finder, window: Window, shape: Topology) -> Predictor {
   claim result.window == window,
-    result.topology == topology,
+    result.shape == shape,
     result.finder.panel == finder.panel,
     result.finder.tolerance == finder.tolerance,
     result.tally.products.is_empty(),
     result.tally.exact_products.is_empty()
 
-  Predictor { finder, window, topology, tally: Tally(finder.panel) }
+  Predictor { finder, window, shape, tally: Tally(finder.panel) }
 }
 
 // Counts each of the template's products, and prints its row.
 pub fn Predictor.add<E>(edit self, template: Template, print: fn([u8]) fails E) {
   // No row is made for a product that the template doesn't make, or with the wrong kind or pairs.
   claim before report.product_row(_, product, source, panel, _) {
-    product.is_real(panel, template.bases, old @window, old @finder.tolerance)
+    product.is_real(panel, template.bases, old @shape, old @window, old @finder.tolerance)
       and source.describes(product, panel.pairs)
   }
 
   // If mismatches are allowed, each row lists exactly the positions that mismatch.
   claim before report.product_row(_, product, _, panel, mismatches) {
     if mismatches is some(listed) {
-      old @finder.tolerance.mismatches > 0 and listed.are_for(product, panel, template.bases)
+      old @finder.tolerance.mismatches > 0
+        and listed.are_for(product, panel, (old @shape).unrolled(template.bases))
     } else {
       old @finder.tolerance.mismatches == 0
     }
   }
 
   // Each product that it does make is counted once.
-  claim if succeeds and @finder.searched_well(template.bases, @finder.find(template.bases).hits) {
+  claim if succeeds
+      and @finder.searched_well(template.bases, @finder.find(template.bases).hits)
+      and (@shape is :linear
+        or @finder.searched_well(
+          topology.seam(template.bases, @finder.longest_primer),
+          @finder.find(topology.seam(template.bases, @finder.longest_primer)).hits,
+        )) {
     every product: Product {
       @tally.products.count_of(product)
         == (old @tally.products).count_of(product)
-          + Int(product.is_real(@finder.panel, template.bases, @window, @finder.tolerance))
+          + Int(product.is_real(@finder.panel, template.bases, @shape, @window, @finder.tolerance))
     }
   }
 
@@ -61,6 +68,7 @@ pub fn Predictor.add<E>(edit self, template: Template, print: fn([u8]) fails E) 
     is_exact == product.is_real(
       old @finder.panel,
       template.bases,
+      old @shape,
       old @window,
       (old @finder.tolerance).exact(),
     )
@@ -77,7 +85,7 @@ pub fn Predictor.add<E>(edit self, template: Template, print: fn([u8]) fails E) 
 
   // On a circle, a longer product would overlap itself, or be a second one from the same two sites.
   window = @window.up_to(template.bases.size) else return
-  found = match @topology {
+  found = match @shape {
     :linear => @finder.find(template.bases)
     :circular => @finder.find_on_circle(template.bases, window.max)
   }
@@ -106,13 +114,19 @@ pub fn Predictor.add<E>(edit self, template: Template, print: fn([u8]) fails E) 
   }
 
   prove every product: Product {
-    if found.are_exact(@finder.panel, template.bases, @finder.tolerance) {
-      products_from(found.forward, found.reverse, @window).count_of(product)
-        == Int(product.is_real(@finder.panel, template.bases, @window, @finder.tolerance))
+    if found.are_exact_up_to(
+      template.bases.size,
+      window.max,
+      @finder.panel,
+      @shape.unrolled(template.bases),
+      @finder.tolerance,
+    ) {
+      products_from(found.forward, found.reverse, window).count_of(product)
+        == Int(product.is_real(@finder.panel, template.bases, @shape, @window, @finder.tolerance))
     }
   } by {
     exact_sites_give_exact_products(
-      found, @finder.panel, template.bases, @window, @finder.tolerance, product,
+      found, @finder.panel, template.bases, @shape, window, @finder.tolerance, product,
     )
   }
 }

@@ -3,7 +3,7 @@ import ./binding { Strand, Tolerance, mismatched }
 import ./dna { Code }
 import ./panel { Panel }
 import ./sites { Site, Sites }
-import ./topology
+import ./topology { Topology }
 
 // The sizes that are reported, including both ends.
 pub data Window { min: Size, max: Size } where min <= max
@@ -24,20 +24,25 @@ pub fn Product.length(self) -> Int {
 }
 
 // Whether the left primer binds at the start, the right one binds the other strand at the end, the
-// two don't overlap, and the whole fits the window.
+// two don't overlap, and the whole fits the window. On a circle, it starts in the first lap and is
+// no longer than one.
 pub spec fn Product.is_real(
   self,
   panel: Panel,
   template: [u8],
+  shape: Topology,
   window: Window,
   tolerance: Tolerance,
 ) -> Bool {
+  letters = shape.unrolled(template)
   panel.primers.get(@left) is some(left)
     and panel.primers.get(@right) is some(right)
-    and @start + left.codes.size + right.codes.size <= @end <= template.size
+    and @start + left.codes.size + right.codes.size <= @end <= letters.size
+    and @start < template.size
+    and @end - @start <= template.size
     and window.min <= @end - @start <= window.max
-    and tolerance.admits(left.codes, :forward, template[@start..@start + left.codes.size])
-    and tolerance.admits(right.codes, :reverse, template[@end - right.codes.size..@end])
+    and tolerance.admits(left.codes, :forward, letters[@start..@start + left.codes.size])
+    and tolerance.admits(right.codes, :reverse, letters[@end - right.codes.size..@end])
 }
 
 // Allowing more mismatches never loses a product. The rest of its row doesn't depend on the limits.
@@ -45,14 +50,15 @@ pub proof fn more_mismatches_lose_no_product(
   product: Product,
   panel: Panel,
   template: [u8],
+  shape: Topology,
   window: Window,
   strict: Tolerance,
   loose: Tolerance,
 ) {
   require strict.mismatches <= loose.mismatches
   require strict.exact_end >= loose.exact_end or strict.mismatches == 0
-  claim if product.is_real(panel, template, window, strict) {
-    product.is_real(panel, template, window, loose)
+  claim if product.is_real(panel, template, shape, window, strict) {
+    product.is_real(panel, template, shape, window, loose)
   }
 }
 
@@ -72,6 +78,14 @@ pub spec fn Mismatches.are_for(self, product: Product, panel: Panel, template: [
 }
 
 pub fn Product.mismatches(self, panel: Panel, template: [u8]) -> Mismatches {
+  claim every shape: Topology {
+    if @start + panel.primers[@left].codes.size + panel.primers[@right].codes.size
+        <= @end
+        <= shape.unrolled(template).size {
+      result.are_for(self, panel, shape.unrolled(template))
+    }
+  }
+
   left = panel.primers[@left].codes
   right = panel.primers[@right].codes
   Mismatches {
@@ -81,6 +95,12 @@ pub fn Product.mismatches(self, panel: Panel, template: [u8]) -> Mismatches {
 }
 
 inline fn positions_at(primer: [Code], strand: Strand, template: [u8], start: Int) -> List<Int> {
+  claim every shape: Topology {
+    if shape.unrolled(template).slice(start, start + primer.size) is some(letters) {
+      result == mismatched(primer, strand, letters)
+    }
+  }
+
   end = start + primer.size
   if end <= template.size {
     binding.mismatch_positions(primer, strand, template[start..end])

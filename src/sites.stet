@@ -93,6 +93,24 @@ pub spec fn Sites.are_exact(self, panel: Panel, template: [u8], tolerance: Toler
   }
 }
 
+// The same, but for just the forward sites that start before `end`, and the reverse sites that
+// start within `reach` of it.
+pub spec fn Sites.are_exact_up_to(
+  self,
+  end: Int,
+  reach: Int,
+  panel: Panel,
+  letters: [u8],
+  tolerance: Tolerance,
+) -> Bool {
+  every site: Site {
+    @forward.count_of(site)
+        == Int(site.start < end and site.is_real(:forward, panel, letters, tolerance))
+      and @reverse.count_of(site)
+        == Int(site.start < end + reach and site.is_real(:reverse, panel, letters, tolerance))
+  }
+}
+
 // `needles` is in the order of the searcher's. `short_primers` has the indexes of the primers that
 // have no needles, and so are tried at every place. If mismatches are allowed, `screens` has one
 // for each primer on each strand.
@@ -112,6 +130,7 @@ pub type Finder {
   claim every index, primer in @panel.primers {
     if needles.is_too_short(primer.codes, @tolerance) { @short_primers.has(index) }
   }
+  claim every primer in @panel.primers { primer.codes.size <= @longest_primer }
   claim @screens.size <= @panel.primers.size
   claim every index, both in @screens {
     binding.is_pattern(both[0].pattern, @panel.primers[index].codes, :forward)
@@ -309,19 +328,59 @@ pub fn Finder.find(self, bases: [u8]) -> Sites {
 // and the second lap's reverse sites that start within `reach` of the origin. Only the few bases
 // around the origin are copied or searched again.
 pub fn Finder.find_on_circle(self, bases: [u8], reach: Size) -> Sites {
+  // Each of those sites is found once, on the right strand, and no other place is.
+  claim if @searched_well(bases, @find(bases).hits)
+      and @searched_well(
+        topology.seam(bases, @longest_primer),
+        @find(topology.seam(bases, @longest_primer)).hits,
+      ) {
+    result.are_exact_up_to(bases.size, reach, @panel, bases + bases, @tolerance)
+  }
+
+  // Even if the searcher is wrong, no site is false or kept twice.
+  claim every site: Site {
+    result.forward.count_of(site) <= 1 and result.reverse.count_of(site) <= 1
+  }
+
+  claim every site in result.forward {
+    site.start < bases.size and site.is_real(:forward, @panel, bases + bases, @tolerance)
+  }
+
+  claim every site in result.reverse { site.is_real(:reverse, @panel, bases + bases, @tolerance) }
+
   seam = topology.seam(bases, @longest_primer)
   around = @find(seam)
   var sites = @find(bases)
-  second_lap = sites.reverse.filter(site => site.start < reach).map(site => site.moved(bases.size))
+  spec whole = sites
+  second_lap = next_lap(sites.reverse, reach, bases.size)
 
   var forward = take sites.forward, reverse = take sites.reverse
   forward.append(across_origin(around.forward, seam.size / 2, bases.size))
   reverse.append(across_origin(around.reverse, seam.size / 2, bases.size))
   reverse.append(second_lap)
+
+  proof circle_is_covered(self, bases, seam, :forward, 0, whole.forward, around.forward, forward)
+  proof circle_is_covered(
+    self, bases, seam, :reverse, reach, whole.reverse, around.reverse, reverse,
+  )
   Sites(forward, reverse, sites.hits)
 }
 
 // Returns those of a seam's sites that lie across its middle, at their places on the circle.
 fn across_origin(sites: [Site], middle: Size, circle_size: Size) -> List<Site> {
+  claim every site: Site {
+    result.has(site)
+      == (site.start < circle_size < site.end and site.is_among(sites, circle_size - middle))
+  }
+
   sites.filter(site => site.start < middle < site.end).map(site => site.moved(circle_size - middle))
+}
+
+// Returns the sites that start within `reach` of the origin, at their places in the second lap.
+fn next_lap(sites: [Site], reach: Size, circle_size: Size) -> List<Site> {
+  claim every site: Site {
+    result.has(site) == (site.start < circle_size + reach and site.is_among(sites, circle_size))
+  }
+
+  sites.filter(site => site.start < reach).map(site => site.moved(circle_size))
 }

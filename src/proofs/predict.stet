@@ -73,16 +73,24 @@ proof fn exact_sites_give_exact_products(
   found: Sites,
   panel: Panel,
   template: [u8],
+  shape: Topology,
   window: Window,
   tolerance: Tolerance,
   product: Product,
 ) {
-  require found.are_exact(panel, template, tolerance)
-  claim products_from(found.forward, found.reverse, window).count_of(product)
-    == Int(product.is_real(panel, template, window, tolerance))
+  spec letters = shape.unrolled(template)
 
-  prove every site in found.forward { site.is_real(:forward, panel, template, tolerance) }
-  prove every site in found.reverse { site.is_real(:reverse, panel, template, tolerance) }
+  require found.are_exact_up_to(template.size, window.max, panel, letters, tolerance)
+  require window.max <= template.size
+
+  claim products_from(found.forward, found.reverse, window).count_of(product)
+    == Int(product.is_real(panel, template, shape, window, tolerance))
+
+  prove every site in found.forward {
+    site.start < template.size and site.is_real(:forward, panel, letters, tolerance)
+  }
+
+  prove every site in found.reverse { site.is_real(:reverse, panel, letters, tolerance) }
 
   if panel.primers.get(product.left) is some(first)
       and panel.primers.get(product.right) is some(second)
