@@ -1,4 +1,6 @@
 // Pairs up a template's binding sites into products.
+part proofs/products
+
 import ./binding { Strand, Tolerance, mismatched }
 import ./dna { Code }
 import ./panel { Panel }
