@@ -46,15 +46,6 @@ pub proof fn the_cut_does_not_matter(
     listed.are_for(product, panel, Topology.circular.unrolled(template))
       == listed.are_for(moved, panel, Topology.circular.unrolled(recut))
   }
-
-  if panel.primers.get(product.left) is some(left)
-      and panel.primers.get(product.right) is some(right)
-      and left.codes.size + right.codes.size <= product.length() <= template.size {
-    prove (template + template)[product.start..product.start + left.codes.size]
-      == (recut + recut)[moved.start..moved.start + left.codes.size]
-    prove (template + template)[product.end - right.codes.size..product.end]
-      == (recut + recut)[moved.end - right.codes.size..moved.end]
-  }
 }
 
 // However wide the window is, a pair is never flagged for making one product on each of several

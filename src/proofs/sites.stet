@@ -152,8 +152,6 @@ proof fn site_of_a_stretch(
   if is_within {
     inner = Site { start: site.start - offset, end: site.end - offset, primer: site.primer }
     prove stretch[inner.start..inner.end] == letters[site.start..site.end]
-    prove inner.is_real(strand, finder.panel, stretch, finder.tolerance) == is_real
-    prove sites.has(inner) == site.is_among(sites, offset)
   }
 }
 
@@ -193,6 +191,7 @@ proof fn circle_is_covered(
             joined.has(site)
           })
   } by {
+    // These are the first lap, the seam and the second lap.
     site_of_a_stretch(finder, bases + bases, bases, 0, strand, whole, site)
     site_of_a_stretch(finder, bases + bases, seam, size - side, strand, around, site)
     site_of_a_stretch(finder, bases + bases, bases, size, strand, whole, site)
