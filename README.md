@@ -10,8 +10,11 @@ These can hide a product with no warning, so that a pair is wrongly called ok:
   to three in each primer.
 - **Nor is one that mismatches at the primer's 3' end,** which by default is its last three letters.
 - **A site has no gaps,** so one with an inserted or a missing base isn't found. Nor is one that
-  hangs over an end of the template.
-- **Templates are linear.** A product across a plasmid's origin isn't found.
+  hangs over an end of a linear template.
+- **Templates are linear unless you give `--circular`,** whatever their headers say. Without it, a
+  product across a plasmid's origin isn't found.
+- **A product goes at most once round a circle.** So back-to-back primers whose sites overlap make
+  none.
 - **An ambiguity code or an X in a template is always a mismatch,** even against a primer's N. So by
   default a site with an N or an R in it isn't found.
 - **A product outside the size window,** which by default ends at 5,000 bases, isn't counted.
@@ -44,6 +47,7 @@ of a line is ignored, so files can be joined with `cat` as long as each ends wit
 | `--max-expansions N` | 4096 | How many sequences one ambiguous primer may stand for. More is an error |
 | `--mismatches N` | 0 | How many letters of each primer may mismatch, from 0 to 3. They don't count toward `--max-expansions` |
 | `--exact-end N` | 3 | How many letters at each primer's 3' end must match regardless. A primer that's no longer than this must match throughout |
+| `--circular` | off | Read every template as a circle of its own, whose last base is followed by its first |
 | `--full-names` | off | Name each template by its whole header, and not just the first word |
 
 ## The output
@@ -99,6 +103,25 @@ Products with mismatches are counted and flagged as any others are. `exact` is h
 pair's `products` have none, and a pair that has products but no exact one is flagged
 `no-exact-product`.
 
+## With a plasmid
+    out/amplicons --circular example/primers.txt example/plasmid.fa
+
+This plasmid has 150 bases, and was cut between its M13 sites. Without the option, m13 is flagged
+`no-product`. With it, m13 is ok:
+
+    template  start  end  length  kind  pair  left   right
+    pclone    97     200  103     pair  m13   m13.F  m13.R
+
+`start` is always below the template's size, but `end` goes on counting past the origin, so `length`
+is still `end` minus `start`. **If `end` is above the template's size, subtract the size** to see
+where the product stops. Here 200 - 150 is 50, so the product is the last 53 bases, from 97 on, and
+then the first 50. Split such a row in two before you use it in a BED file.
+
+A site may lie across the origin too, with or without mismatches. Products that cross it are counted
+and flagged as any others are. Two sites make at most one product, which is never longer than the
+circle, even if `--max-size` has room for another lap. Primers that face away from each other make
+the whole circle if their sites touch.
+
 ## What's proved, and what's tested
 The proofs start from a line of the primer file and a template's bases, and stop at the values that
 go into a row or a verdict. They don't rule out a crash, or running out of memory.
@@ -129,12 +152,19 @@ Without mismatches a false one would stop the program, and with them the whole p
 and a place that's outside your limits is dropped. From that check it's proved that no site is false
 or kept twice, and no product is false: within your two limits, a row's left primer binds its
 template at the start and its right primer binds the other strand at the end, they don't overlap,
-and the product fits the window.
+and the product fits the window. On a circle, it also starts below the template's size and is no
+longer than that, so two sites never make a second product on another lap.
 
 Proved if the search reports every match: every site within your two limits is found, on either
 strand, even if it overlaps another or is in lower case, and every product is counted once and has
-one row made. So allowing more mismatches never loses a product. That the search does so is only
-tested, which covers the library, how it's set up, and passing on what it reports.
+one row made. That includes those across a circle's origin. So:
+- Allowing more mismatches never loses a product.
+- `--circular` keeps every product of the linear run, with the same mismatches, and adds only those
+  that cross an origin.
+- Beginning a circle at another base changes only its products' starts and ends.
+
+That the search does report every match is only tested, which covers the library, how it's set up,
+and passing on what it reports.
 
 Also only tested:
 - The table of what each code stands for, and which letter is which code.
@@ -144,22 +174,26 @@ Also only tested:
   no commas.
 - The templates' names, that `--full-names` changes nothing else in a run that succeeds, and that
   every row has eight columns, or eleven with mismatches.
-- That the options become the window and the limits, and that a set of primers within the expansion
-  limit is accepted by the search library.
+- That the options become the window, the limits and the templates' shape, and that a set of primers
+  within the expansion limit is accepted by the search library.
 - That each row is printed, the text and the order of the rows and the verdicts, a row's total of
   mismatches, the primers' names, and the exit codes.
 
 The tests compare the whole command with a brute-force model on generated inputs, which have
-primers of up to 70 bases, up to three mismatches, and templates with every letter that's allowed.
-They also compare the built command with regular expressions on 300,000 bases, or 40,000 with
-mismatches. They run it with 500 pairs on 50 million bases, and time it with 100 pairs and three
-mismatches on 250 million.
+primers of up to 70 bases, up to three mismatches, and linear and circular templates with every
+letter that's allowed. They also compare the built command with regular expressions on 300,000
+bases, or 40,000 with mismatches. They run it with 500 pairs on 50 million bases, and time it with
+100 pairs and three mismatches on 250 million. With `--circular`, they run it on all 3,486 cuts of a
+plasmid, and time it on 50 million bases.
 A timed test checks that a primer that 40,000 pairs share doesn't slow a run down.
 
 One sequence is in memory at a time. 10,000 pairs on a billion random bases, in four sequences,
 took 4 seconds and 270 MB. Ambiguous primers cost up to about 1.5 KB for each sequence that they
 stand for, on each strand, and nothing limits the total: 1,000 pairs with six Ns in every primer
 took 6 to 10 GB.
+
+`--circular` only searches again within a primer's length of the origin, whatever `--max-size` is.
+For 100 pairs on 250 million bases, it made no difference to the time or the memory.
 
 With mismatches, the time grows with the number of primers, and is longer for short or ambiguous
 ones. These are for 100 pairs on 250 million random bases, with `--mismatches 3`:

@@ -1,0 +1,4 @@
+>pclone a circle of 150 bases, cut within the cloning site
+gacctgcaggcatgcaagcttggcgtaatcatgGTCATAGCTGTTTCCTGtgtgaaattg
+ttatccgctcacaaagggttttcccagtcacgacgttGTAAAACGACGGCCAGTgaattc
+gagctcggtacccggggatcctctagagtc
