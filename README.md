@@ -124,47 +124,47 @@ the whole circle if their sites touch.
 
 ## What's proved, and what's tested
 The proofs start from a line of the primer file and a template's bases, and stop at the values that
-go into a row or a verdict. They don't rule out a crash, or running out of memory.
+go into a row or a verdict. They don't rule out a crash, or running out of memory. A *site* is a
+place where a primer binds within the limits of `--mismatches` and `--exact-end`.
 
 Proved, for every input:
 - Taking the reverse complement of a sequence of codes twice gives back the original.
 - A pair's name and primers are each one whole field of its line. If it has commas, they're its
   first three cells, in order.
 - A pair's primers have the letters of those fields. A primer with valid letters is refused exactly
-  when it's over the expansion limit, and nothing that's over your limit is ever expanded.
+  when it's over `--max-expansions`, and nothing that's over that limit is ever expanded.
 - Without mismatches, each primer is searched for on both strands as every sequence that it stands
-  for, and no other. With them, every site within your two limits has a stretch that's searched for,
-  unless its primer is so short that it's tried at every place.
+  for, and no other.
 - Each letter of a FASTA sequence line takes up one position, U is read as T, and any character
   within the line that isn't a code, an X, a space or a tab is refused.
-- A forward site makes one product with each reverse site that's wholly downstream and within the
-  size window, and no other. A product's length is its end minus its start.
+- A product's length is its end minus its start.
 - A product's kind is right, and it's credited to just the pairs that would make it by themselves.
 - A row's positions are exactly those that mismatch, in rising order. A product is counted as exact
   just when a run without mismatches should make it.
-- A pair's counts are the numbers of its products of each kind among those that were found, and its
-  flags follow from them. It has no flag only if it makes one product by itself, and that product
-  is exact and has both of its primers.
+- A pair's counts and flags are right for the products that were found. It's only called ok if just
+  one of them is its own, and that one is exact and has both of its primers.
 - A run doesn't succeed unless the whole table of verdicts was written.
 
-Checked at run time: each match that the search library reports is compared with the template.
-Without mismatches a false one would stop the program, and with them the whole primer is compared,
-and a place that's outside your limits is dropped. From that check it's proved that no site is false
-or kept twice, and no product is false: within your two limits, a row's left primer binds its
-template at the start and its right primer binds the other strand at the end, they don't overlap,
-and the product fits the window. On a circle, it also starts below the template's size and is no
-longer than that, so two sites never make a second product on another lap.
+A library does the searching, and each match that it reports is checked against the template on
+every run. A false one stops the program or, with mismatches, is dropped. From that check it's
+proved that:
+- No site is false, or kept twice.
+- No product is false. Its left primer has a site at its start, its right primer has one on the
+  other strand at its end, the two don't overlap, and it fits the size window.
+- On a circle, a product starts below the template's size, and is no longer than the circle.
 
-Proved if the search reports every match: every site within your two limits is found, on either
-strand, even if it overlaps another or is in lower case, and every product is counted once and has
-one row made. That includes those across a circle's origin. So:
+**That the search misses no match is only tested.** That goes for the library, how it's set up, and
+passing on what it reports. If it misses none, it's proved that:
+- Every site is found, on either strand, even if it overlaps another, is in lower case or lies
+  across a circle's origin.
+- A forward site makes one product with each reverse site that's wholly downstream and within the
+  size window. On a circle, the product also has to fit in one lap. Each product is counted once,
+  and has one row.
 - Allowing more mismatches never loses a product.
 - `--circular` keeps every product of the linear run, with the same mismatches, and adds only those
   that cross an origin.
-- Beginning a circle at another base changes only its products' starts and ends.
-
-That the search does report every match is only tested, which covers the library, how it's set up,
-and passing on what it reports.
+- Beginning a circle at another base gives the same products, with other starts and ends. Their
+  rows may come in another order.
 
 Also only tested:
 - The table of what each code stands for, and which letter is which code.
@@ -174,8 +174,8 @@ Also only tested:
   no commas.
 - The templates' names, that `--full-names` changes nothing else in a run that succeeds, and that
   every row has eight columns, or eleven with mismatches.
-- That the options become the window, the limits and the templates' shape, and that a set of primers
-  within the expansion limit is accepted by the search library.
+- That the options you give, including `--circular`, are the ones that the proved code gets.
+- That the search library accepts a set of primers that are within `--max-expansions`.
 - That each row is printed, the text and the order of the rows and the verdicts, a row's total of
   mismatches, the primers' names, and the exit codes.
 
