@@ -43,3 +43,69 @@ warning. m13 is the pair in example/primers.txt.
    which made 1,347 products on the circular plasmid.
 6. **Nothing limits the total of expansions.** 1,000 pairs with six Ns in each primer are within the
    default limit, and took 30 seconds and 10 GB on 5 million bases.
+
+## 2027-01-07, a second look after `--circular`
+**One minor bug found.** It's a refusal with a message. No run gave a wrong row or verdict.
+
+### Bug: primers that are within `--max-expansions` can be refused
+**Input 1,** with the default options. It's 600 pairs of 60 letters, with six Ns in each primer:
+
+    python3 -c "
+    import random
+    random.seed(1)
+    for i in range(600):
+        print(f'p{i}', *('N' * 6 + ''.join(random.choices('ACGT', k=54)) for _ in 'FR'))" > many.txt
+    tmp/main many.txt example/plasmid.fa
+
+**Input 2,** with the limit raised to just what the primer needs. It's one pair, whose forward
+primer has a sequencing adapter and a tag of 11 Ns:
+
+    A=TCGTCGGCAGCGTCAGATGTGTATAAGAGACAG
+    echo "u ${A}NNNNNNNNNNNGTAAAACGACGGCCAGT CAGGAAACAGCTATGAC" > tag.txt
+    printf ">t\n${A}ACGTACGTACGGTAAAACGACGGCCAGTgaattcGTCATAGCTGTTTCCTG\n" > tag.fa
+    tmp/main --max-expansions 4194304 tag.txt tag.fa
+
+**The right answer** is `no-product` for every pair of input 1. For input 2 it's one product, from 0
+to 84, and `ok`. No primer is over the limit. NOTES.md says that the limit "is for each primer, with
+no total". README.md says that "nothing limits the total", and that a valid primer "is refused
+exactly when it's over `--max-expansions`". Neither gives any other limit.
+
+**What the program did:** on each input it worked for about 35 seconds, took 4.5 GB, and exited with
+1, the code for a mistake in an input file. It printed no rows and no verdicts, but only:
+
+    amplicons: the primers stand for too many sequences to search for at once
+
+With 12 Ns and `--max-expansions 16777216`, that took 102 seconds. Both inputs get the right answer
+with `--mismatches 1`, input 1 in 0.02 seconds. 450 pairs like input 1's were accepted, and took 40
+seconds and 14 GB. That's 1.9 KB for each sequence on each strand, where README.md says "up to about
+1.5 KB".
+
+### What else was tried
+- Misses in the search, which is only tested: a million planted products, packed closely, on both
+  strands and in mixed case, with 1 to 70,000 pairs and up to three mismatches. Some panels had a
+  shared adapter, 5 million expansions, or primers of 300,000 letters. None was missed.
+- One template of 4.4 billion bases, wrapped and on one line, with products across base 2^31, base
+  2^32 and the origin. All were right, in about 10 seconds or less.
+- 1,500 repetitive templates against their own reverse complements, half of them as circles, with
+  lines of any width. All 3.6 million rows were mirrored, and the verdicts were the same.
+- A million short reads, a gap of 50 million Ns, and a million pairs (35 seconds and 5 GB).
+- Names with wide, invisible or quoted characters. Quoted and semicolon CSV, heading rows, FASTQ,
+  protein, NULs, stray CRs, odd file names, and other spellings of the options.
+- Input that comes a byte at a time, non-blocking pipes, a terminal, both outputs in one file or slow
+  pipe, stopping and resuming, and signals.
+
+### For the owner to decide
+These add to the six above. README.md or NOTES.md names each, and none gives a warning.
+1. **Two pairs that share a primer are both ok, though that primer makes two bands in their tube.**
+   On example/templates.fa, list m13 and `in GTAAAACGACGGCCAGT GTCGACTCTAGAGGATC`. Both are ok, with
+   products of 103 and 56 bases from the same site. That suits two separate reactions, but may not
+   suit a multiplex. Should a shared primer get a flag?
+2. **A sequence on its header's line isn't searched.** Two columns pasted from a spreadsheet, as in
+   `>a`, a tab and `GTAAAACGACGGCCAGTgaattcGTCATAGCTGTTTCCTG`, are an empty template, and m13 gets
+   `no-product` with exit code 0. Should a file with no bases at all be an error?
+3. **Joining files can merge two templates.** If the first ends in a `;` comment with no line break,
+   the next header is lost in the comment. Two templates of 44 bases then gave a false product of 84
+   bases across the join, and all three rows had the first one's name.
+4. **A large panel is slow with three mismatches.** 10,000 pairs of 20 letters on 5 million bases
+   took 0.3 seconds with one mismatch, 4 with two and 40 with three. At that rate a human genome
+   would take about seven hours. README.md only gives times for 100 pairs.
