@@ -187,7 +187,7 @@ fn fasta_file(edit rng: random.Rng, templates: [Text]) -> Text {
   text
 }
 
-data Case { pairs: List<Pair>, templates: List<Text>, limits: Limits }
+data Case { pairs: List<Pair>, templates: List<Text>, limits: Limits, max_expansions: Int? = none }
 
 fn Limits.options(self) -> Text {
   "--min-size {@min} --max-size {@max} --mismatches {@mismatches} --exact-end {@exact_end}"
@@ -195,12 +195,13 @@ fn Limits.options(self) -> Text {
 }
 
 fn expect_agreement(edit rng: random.Rng, case: Case) {
-  Case { pairs, templates, limits } = case
+  Case { pairs, templates, limits, .. } = case
   primers = primer_file(edit rng, pairs)
   fasta = fasta_file(edit rng, templates)
   products = model_products(pairs, templates, limits)
   full_names = rng.below(2) == 0
-  option = if full_names { "--full-names" } else { "" }
+  var option: Text = if full_names { "--full-names" } else { "" }
+  if case.max_expansions is some(limit) { option.add(" --max-expansions {limit}") }
   scenarios.run(main.main, autostart: false, files: [("primers", primers)], () => {
     result = run_command("primers - {limits.options()} {option}", input: fasta)
     expect result.exit_code == 0
@@ -278,6 +279,10 @@ fn draw_site(edit rng: random.Rng, primer: Str, mismatches: Int) -> Text {
 
 fn draw_long_case(edit rng: random.Rng, mismatches: Int) -> Case {
   pool = List.filled_by(3, _ => draw_long_primer(edit rng))
+  draw_planted_case(edit rng, pool, mismatches)
+}
+
+fn draw_planted_case(edit rng: random.Rng, pool: [Text], mismatches: Int) -> Case {
   pairs = draw_pairs(edit rng, pool)
   templates = List.filled_by(1 + rng.below(2), _ => {
     var letters = ""
@@ -320,7 +325,7 @@ test "allowing more mismatches only adds rows, and leaves the others in order" (
   var rng = random.new(seed)
   fewer = rng.below(3)
   more = fewer + 1 + rng.below(3 - fewer)
-  Case { pairs, templates, limits: linear } = if rng.below(2) == 0 {
+  Case { pairs, templates, limits: linear, .. } = if rng.below(2) == 0 {
     draw_short_case(edit rng, more)
   } else {
     draw_long_case(edit rng, more)
@@ -351,7 +356,7 @@ fn draw_cut(edit rng: random.Rng, template: Str) -> Int { rng.below(template.siz
 // Each circle is cut anew, so that a long primer's site can lie across the origin.
 fn draw_circular_case(edit rng: random.Rng, has_long_primers: Bool) -> Case {
   mismatches = if rng.below(2) == 0 { 0 } else { 1 + rng.below(3) }
-  Case { pairs, templates, limits } = if has_long_primers {
+  Case { pairs, templates, limits, .. } = if has_long_primers {
     draw_long_case(edit rng, mismatches)
   } else {
     draw_short_case(edit rng, mismatches)
@@ -444,5 +449,34 @@ test "a run is refused just when a primer is over the limit" (seed: u64) with sc
     } else {
       expect result.exit_code == 0
     }
+  })
+}
+
+// Up to 31 letters are ambiguous, in runs or scattered. With 32 Ns, no limit would be high enough.
+fn draw_ambiguous_primer(edit rng: random.Rng) -> Text {
+  size = 12 + rng.below(59)
+  letters = pick(edit rng, ["N", "NNNRYB", code_letters])
+  var primer = draw(edit rng, "ACGT", size), count = rng.below(min(32, size - 5))
+  while count > 0 {
+    run = if rng.below(2) == 0 { 1 } else { 1 + rng.below(count) }
+    at = rng.below(size - run + 1)
+    primer = primer[..at] + draw(edit rng, letters, run) + primer[at + run..]
+    count -= run
+  }
+
+  primer
+}
+
+test "primers within the limit match the model, however ambiguous they are" (seed: u64)
+    with scenarios {
+  var rng = random.new(seed)
+  pool = List.filled_by(3, _ => draw_ambiguous_primer(edit rng))
+  mismatches = each(0, 1 + rng.below(3))
+  case = draw_planted_case(edit rng, pool, mismatches)
+  expect_agreement(edit rng, Case {
+    ..case,
+    templates: case.templates.map(template => recut(template, draw_cut(edit rng, template))),
+    limits: Limits { ..case.limits, is_circular: rng.below(2) == 0 },
+    max_expansions: pool.map(primer => expansion_count(primer)).max(),
   })
 }

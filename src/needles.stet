@@ -61,8 +61,14 @@ pub fn is_too_short(codes: [Code], tolerance: Tolerance) -> Bool {
   codes.size <= tolerance.mismatches
 }
 
+spec fn letters_in(listed: [Needle]) -> Int { listed.sum(needle => needle.bases.size) }
+
 pub fn of_panel(panel: Panel, tolerance: Tolerance) -> List<Needle> {
   claim cover_primers(result, panel, panel.primers.size, tolerance)
+
+  // However ambiguous the primers are, there's little more to search for than their two strands.
+  claim letters_in(result)
+    <= 2 * panel.primers.sum(primer => primer.codes.size) + 24 * panel.primers.size + 8_000_000
 
   // Without mismatches, each primer is searched for on both strands as every sequence that it
   // stands for, once, and as no other.
