@@ -21,7 +21,7 @@
 3. A product's length is its end minus its start.
 4. Taking the reverse complement twice gives back the original sequence.
 5. An ambiguous primer matches as every sequence that it stands for, and no other. One that's over
-   the limit is refused, and never searched in part. Mismatches don't count toward that limit.
+   the limit is refused, and the run gives no rows. Mismatches don't count toward that limit.
 6. A pair with no product or more than one is flagged, and so is a product of a primer with itself.
    A pair is only called ok if its one product is exact and comes from its two primers together.
 7. `--full-names` changes only the template column of a run that succeeds, and every row has eight
@@ -34,6 +34,7 @@
 11. `--circular` never loses or changes a row of the linear run.
 12. Where a circle was cut doesn't matter: beginning it at another base changes only starts, ends
     and the order of the rows.
+13. A panel isn't refused for being ambiguous unless one of its primers is over `--max-expansions`.
 
 ## Other rules
 - A product's two sites may touch, but not overlap: the forward site ends at or before the start of
@@ -46,6 +47,9 @@
   a pair r takes `cross-priming` off p and q.
 - By default, the size window is 1 to 5,000 bases inclusive, and the expansion limit is 4,096. That
   limit is for each primer, with no total.
+- Very ambiguous primers get their answer in under 10 seconds and 1 GB, with no mismatches or with
+  one. That goes for one primer with 14 Ns, and for 1,000 pairs with six in each primer on 5 million
+  bases.
 - Templates are linear unless `--circular` is given, and then each is a circle of its own, whatever
   its header says. A site or a product may cross its origin. `start` is always below the template's
   size, and `end` goes on counting past it.

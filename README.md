@@ -133,8 +133,8 @@ Proved, for every input:
   first three cells, in order.
 - A pair's primers have the letters of those fields. A primer with valid letters is refused exactly
   when it's over `--max-expansions`, and nothing that's over that limit is ever expanded.
-- Without mismatches, each primer is searched for on both strands as every sequence that it stands
-  for, and no other.
+- However ambiguous a panel is, the sequences that are searched for have no more letters in all than
+  both strands of its primers, plus 24 for each primer, plus 24 million.
 - Each letter of a FASTA sequence line takes up one position, U is read as T, and any character
   within the line that isn't a code, an X, a space or a tab is refused.
 - A product's length is its end minus its start.
@@ -145,9 +145,9 @@ Proved, for every input:
   one of them is its own, and that one is exact and has both of its primers.
 - A run doesn't succeed unless the whole table of verdicts was written.
 
-A library does the searching, and each match that it reports is checked against the template on
-every run. A false one stops the program or, with mismatches, is dropped. From that check it's
-proved that:
+A library does the searching. It looks for just a part of a primer that's very ambiguous or may
+mismatch. On every run, the whole primer is checked against the template at each match that it
+reports, and a false one is dropped or stops the program. From that check it's proved that:
 - No site is false, or kept twice.
 - No product is false. Its left primer has a site at its start, its right primer has one on the
   other strand at its end, the two don't overlap, and it fits the size window.
@@ -175,22 +175,34 @@ Also only tested:
 - The templates' names, that `--full-names` changes nothing else in a run that succeeds, and that
   every row has eight columns, or eleven with mismatches.
 - That the options you give, including `--circular`, are the ones that the proved code gets.
-- That the search library accepts a set of primers that are within `--max-expansions`.
+- That the search library accepts a set of primers that are within `--max-expansions`, and the time
+  that a search takes.
 - That each row is printed, the text and the order of the rows and the verdicts, a row's total of
   mismatches, the primers' names, and the exit codes.
 
 The tests compare the whole command with a brute-force model on generated inputs, which have
-primers of up to 70 bases, up to three mismatches, and linear and circular templates with every
-letter that's allowed. They also compare the built command with regular expressions on 300,000
-bases, or 40,000 with mismatches. They run it with 500 pairs on 50 million bases, and time it with
-100 pairs and three mismatches on 250 million. With `--circular`, they run it on all 3,486 cuts of a
-plasmid, and time it on 50 million bases.
-A timed test checks that a primer that 40,000 pairs share doesn't slow a run down.
+primers of up to 70 letters, up to 31 of them ambiguous, up to three mismatches, and linear and
+circular templates with every letter that's allowed. They also compare the built command with
+regular expressions on 300,000 bases, or 40,000 with mismatches. They run it with 500 pairs on 50
+million bases, and time it with 100 pairs and three mismatches on 250 million. With `--circular`,
+they run it on all 3,486 cuts of a plasmid, and time it on 50 million bases. Other timed tests check
+that a primer that 40,000 pairs share doesn't slow a run down, and that a primer with 31 Ns, or
+1,000 pairs with six in every primer, take under 10 seconds.
 
 One sequence is in memory at a time. 10,000 pairs on a billion random bases, in four sequences,
-took 4 seconds and 270 MB. Ambiguous primers cost up to about 1.5 KB for each sequence that they
-stand for, on each strand, and nothing limits the total: 1,000 pairs with six Ns in every primer
-took 6 to 10 GB.
+took 4 seconds and 270 MB. Ambiguous primers take at most about 1 GB more than plain ones, however
+many sequences they stand for. These have 26 letters, with six Ns at random places, and were run on
+5 million bases:
+
+| Pairs | Mismatches | Seconds | Memory |
+|-|-|-|-|
+| 1,000 | 0 | 1 | 330 MB |
+| 1,000 | 1 | 0.5 | 130 MB |
+| 10,000 | 1 | 4 | 200 MB |
+| 100,000 | 0 | 6 | 470 MB |
+
+The search library holds about 100 million letters of primers, plain or ambiguous, which is 2 million
+pairs of 25. A panel that it can't hold is refused.
 
 `--circular` only searches again within a primer's length of the origin, whatever `--max-size` is.
 For 100 pairs on 250 million bases, it made no difference to the time or the memory.

@@ -73,7 +73,7 @@ fn run(options: Options) {
   tube = read_panel(options.primers, options.max_expansions)
   tolerance = Tolerance { mismatches: options.mismatches, exact_end: options.exact_end }
   finder = Finder.compile(tube, tolerance)
-    else fail Failure.bad_input("the primers stand for too many sequences to search for at once")
+    else fail Failure.bad_input("the primers have too many letters to search for at once")
   window = Window { min: options.min_size, max: options.max_size }
   shape: Topology = if options.circular { :circular } else { :linear }
   var predictor = Predictor(finder, window, shape)

@@ -2,17 +2,20 @@
 import ./binding { Strand, Tolerance, binds, upper_case }
 import ./dna { Code }
 import ./panel { Panel }
-import ./pieces { Piece }
+import ./pieces { Budget, Piece }
 
 // One of the sequences that a piece of a primer stands for. `bases` is in upper case, `primer` is
 // an index, and `offset` is how far into a site the piece starts.
 pub data Needle { bases: List<u8>, primer: Int, strand: Strand, offset: Size }
 
-// Whether the needle is one of the sequences that a whole primer stands for.
+// Whether the needle fits within the primer, and binds it if it's as long.
+spec fn Needle.fits(self, codes: [Code]) -> Bool {
+  @offset + @bases.size <= codes.size
+    and (@bases.size < codes.size or binds(codes, @strand, @bases))
+}
+
 pub spec fn Needle.belongs_to(self, panel: Panel) -> Bool {
-  @offset == 0
-    and panel.primers.get(@primer) is some(primer)
-    and binds(primer.codes, @strand, @bases)
+  panel.primers.get(@primer) is some(primer) and @fits(primer.codes)
 }
 
 // Whether the needle is at its place among these letters.
@@ -61,6 +64,18 @@ pub fn is_too_short(codes: [Code], tolerance: Tolerance) -> Bool {
   codes.size <= tolerance.mismatches
 }
 
+// Needles with this many letters take under a gigabyte, along with the searcher's tables.
+const spare_letters = 24_000_000
+
+// Few real primers stand for more than this, and a part of one that does is as quick to search for.
+const max_budget = 256
+
+// Shares out the spare letters, so a larger panel has a smaller budget.
+fn budget_for(panel: Panel) -> Budget {
+  letters = 2 * panel.primers.sum(primer => primer.codes.size)
+  min(1 + spare_letters / max(letters, 1), max_budget)
+}
+
 spec fn letters_in(listed: [Needle]) -> Int { listed.sum(needle => needle.bases.size) }
 
 pub fn of_panel(panel: Panel, tolerance: Tolerance) -> List<Needle> {
@@ -68,54 +83,51 @@ pub fn of_panel(panel: Panel, tolerance: Tolerance) -> List<Needle> {
 
   // However ambiguous the primers are, there's little more to search for than their two strands.
   claim letters_in(result)
-    <= 2 * panel.primers.sum(primer => primer.codes.size) + 24 * panel.primers.size + 8_000_000
+    <= 2 * panel.primers.sum(primer => primer.codes.size) + 24 * panel.primers.size + 24_000_000
 
-  // Without mismatches, each primer is searched for on both strands as every sequence that it
-  // stands for, once, and as no other.
-  claim if tolerance.mismatches == 0 {
-    every needle: Needle { result.count_of(needle) == Int(needle.belongs_to(panel)) }
-  }
+  // A needle that's as long as its primer is one of the sequences that the primer stands for.
+  claim every needle in result { needle.belongs_to(panel) }
 
   // Nothing that's over the limit is ever expanded.
   claim before dna.expand(codes) { dna.degeneracy(codes) <= panel.max_expansions }
 
+  budget = budget_for(panel)
   var needles = List<Needle>()
   for index, primer in panel.primers {
     invariant cover_primers(needles, panel, index, tolerance)
-    invariant if tolerance.mismatches == 0 {
-      every needle: Needle {
-        needles.count_of(needle) == Int(needle.primer < index and needle.belongs_to(panel))
-      }
-    }
+    invariant every needle in needles { needle.belongs_to(panel) }
+    invariant letters_in(needles)
+      <= 2 * budget * panel.primers[..index].sum(each => each.codes.size) + 24 * index
 
     if is_too_short(primer.codes, tolerance) { continue }
-    needles.append(of_primer(index, primer.codes, :forward, tolerance))
-    needles.append(of_primer(index, primer.codes, :reverse, tolerance))
+    needles.append(of_primer(index, primer.codes, :forward, tolerance, budget))
+    needles.append(of_primer(index, primer.codes, :reverse, tolerance, budget))
   }
 
   needles
 }
 
-fn of_primer(primer: Int, codes: [Code], strand: Strand, tolerance: Tolerance) -> List<Needle> {
+fn of_primer(
+  primer: Int,
+  codes: [Code],
+  strand: Strand,
+  tolerance: Tolerance,
+  budget: Budget,
+) -> List<Needle> {
   require not is_too_short(codes, tolerance)
   claim cover(result, primer, codes, strand, tolerance)
-  claim if tolerance.mismatches == 0 {
-    every needle: Needle {
-      result.count_of(needle) == Int(
-        needle.primer == primer
-          and needle.strand == strand
-          and needle.offset == 0
-          and binds(codes, strand, needle.bases)
-      )
-    }
-  }
-
+  claim every needle in result { needle.primer == primer and needle.fits(codes) }
+  claim letters_in(result) <= budget * codes.size + 12
   claim before dna.expand(part) { dna.degeneracy(part) <= dna.degeneracy(codes) }
 
   pattern = strand.pattern(codes)
-  cut = pieces.cut(pattern, tolerance.mismatches + 1)
+  whole = pieces.cut(pattern, tolerance.mismatches + 1)
+  cut = whole.map(piece => piece.narrowed(pattern, strand, budget))
   var needles = List<Needle>()
-  for piece in cut {
+  for done, piece in cut {
+    invariant letters_in(needles)
+      <= budget * (if done == 0 { 0 } else { whole[done - 1].end }) + 3 * done
+
     proof dna.a_part_is_no_more_ambiguous(pattern, piece.start, piece.end)
     needles.append(of_piece(primer, strand, pattern, piece))
   }
@@ -147,6 +159,8 @@ fn of_piece(primer: Int, strand: Strand, pattern: [Code], piece: Piece) -> List<
   claim every needle: Needle {
     result.count_of(needle) == Int(needle.spells(primer, strand, pattern, piece))
   }
+
+  claim letters_in(result) == piece.cost(pattern)
 
   dna.expand(pattern[piece.start..piece.end])
     .map(bases => Needle { bases, primer, strand, offset: piece.start })

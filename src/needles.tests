@@ -14,3 +14,10 @@ test "with mismatches, each piece is listed, and a primer that's too short to cu
     .map(needle => "{needle.strand.name} {needle.offset} {needle.bases.utf8_lossy()}")
   expect listed == ["forward 0 ACG", "forward 3 GAT", "reverse 0 ATC", "reverse 3 CGT"]
 }
+
+test "a very ambiguous primer is listed by a part of it" {
+  listed = of_panel(panel.parse("p ACNNNNNGGRT A", 2048), Tolerance { mismatches: 0, exact_end: 3 })
+    .filter(needle => needle.primer == 0)
+    .map(needle => "{needle.strand.name} {needle.offset} {needle.bases.utf8_lossy()}")
+  expect listed == ["forward 7 GGAT", "forward 7 GGGT", "reverse 0 ACCC", "reverse 0 ATCC"]
+}

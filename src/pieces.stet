@@ -1,5 +1,7 @@
 // Cuts a primer into pieces, so that a search for exact matches can find a site that has
 // mismatches. With one more piece than there may be mismatches, some piece of every site has none.
+// A very ambiguous piece is then narrowed, since any part of it also matches where the whole does.
+import ./binding { Strand }
 import ./dna { Code }
 
 // The letters of a primer from `start`, up to but not including `end`.
@@ -34,6 +36,8 @@ fn weight(code: Code) -> u8 {
   }
 }
 
+fn total_weight(codes: [Code]) -> Int { codes.sum(code => Int(weight(code))) }
+
 // Returns pieces that don't overlap. A single piece is the whole primer. Several are about equal in
 // weight and not in length, since a piece that was mostly Ns would match almost everywhere.
 pub fn cut(codes: [Code], count: Int) -> List<Piece> {
@@ -47,7 +51,7 @@ pub fn cut(codes: [Code], count: Int) -> List<Piece> {
   for later in reverse 0..count {
     invariant pieces.size == count - later, are_apart(pieces, from), 0 <= from <= codes.size - later
 
-    share = codes[from..].sum(code => Int(weight(code))) / (later + 1)
+    share = total_weight(codes[from..]) / (later + 1)
 
     // Each later piece needs at least one letter.
     piece = next_piece(codes[..codes.size - later], from, share)
@@ -58,14 +62,21 @@ pub fn cut(codes: [Code], count: Int) -> List<Piece> {
   pieces
 }
 
-// Leaves out any Ns at the start, which would only make more sequences to search for.
+// Ns at the start of a piece would only make more sequences to search for. The last letter is kept.
+fn skip_ns(codes: [Code], from: Int) -> Int {
+  require 0 <= from < codes.size
+  claim from <= result < codes.size
+
+  var start = from
+  while start + 1 < codes.size and codes[start] is :n { start += 1 }
+  start
+}
+
 fn next_piece(codes: [Code], from: Int, share: Int) -> Piece {
   require 0 <= from < codes.size
   claim from <= result.start, result.end <= codes.size
 
-  var start = from
-  while start + 1 < codes.size and codes[start] is :n { start += 1 }
-
+  start = skip_ns(codes, from)
   var end = start + 1, total = Int(weight(codes[start]))
   while end < codes.size and total < share {
     total += weight(codes[end])
@@ -73,4 +84,63 @@ fn next_piece(codes: [Code], from: Int, share: Int) -> Piece {
   }
 
   Piece { start, end }
+}
+
+// A piece's sequences may have this many times its own letters between them.
+pub type Budget = Int where it >= 1
+
+// The weight of 16 plain bases, which match by chance about once in a human genome.
+const ample_weight = 160
+
+// How many letters it takes to write out every sequence that the piece stands for.
+pub spec fn Piece.cost(self, codes: [Code]) -> Int {
+  part = codes.slice(@start, @end) else return 0
+  dna.degeneracy(part) * part.size
+}
+
+// Returns the whole piece if that's within the budget, and otherwise the part of it that narrows a
+// search most. Of those that are ample, it's the nearest to the primer's 3' end, since a whole
+// panel may share an adapter at the other.
+pub fn Piece.narrowed(self, pattern: [Code], strand: Strand, budget: Budget) -> Piece {
+  require @end <= pattern.size
+  claim @start <= result.start, result.end <= @end
+  claim result.cost(pattern) <= max(budget * (@end - @start), 4)
+
+  if dna.expands_within(pattern[@start..@end], budget) { return self }
+
+  room = budget * (@end - @start)
+  var best = part_from(pattern[..@end], @start, room)
+  for from in @start + 1..@end {
+    if pattern[from - 1].bases.size == 1 { continue }
+    part = part_from(pattern[..@end], from, room)
+    if part.rank(pattern, strand) > best.rank(pattern, strand) { best = part }
+  }
+
+  best
+}
+
+fn Piece.rank(self, pattern: [Code], strand: Strand) -> (Int, Int) {
+  nearness = if strand is :forward { @end } else { -@start }
+  (min(total_weight(pattern[@start..@end]), ample_weight), nearness)
+}
+
+// Takes letters while there's room for their sequences. A part that's ample only goes on if it's
+// plain. It always has one letter, and Ns at either end are left out.
+fn part_from(codes: [Code], from: Int, room: Int) -> Piece {
+  require 0 <= from < codes.size
+  claim from <= result.start, result.end <= codes.size, result.cost(codes) <= max(room, 4)
+
+  start = skip_ns(codes, from)
+  var part = Piece { start, end: start + 1 }, count = 1, total = 0
+  for at in start..codes.size {
+    invariant count == dna.degeneracy(codes[start..at]), part.cost(codes) <= max(room, 4)
+
+    code = codes[at]
+    count *= code.bases.size
+    if count * (at + 1 - start) > room or (total >= ample_weight and count > 1) { break }
+    total += weight(code)
+    if code is not :n { part = Piece { start, end: at + 1 } }
+  }
+
+  part
 }

@@ -112,8 +112,8 @@ pub spec fn Sites.are_exact_up_to(
 }
 
 // `needles` is in the order of the searcher's. `short_primers` has the indexes of the primers that
-// have no needles, and so are tried at every place. If mismatches are allowed, `screens` has one
-// for each primer on each strand.
+// have no needles, and so are tried at every place. `screens` has one for each primer on each
+// strand.
 pub type Finder {
   pub readonly panel: read Panel,
   pub readonly tolerance: Tolerance,
@@ -124,20 +124,18 @@ pub type Finder {
   screens: List<[Screen; 2]>,
 }
   claim needles.cover_primers(@needles, @panel, @panel.primers.size, @tolerance)
-  claim if @tolerance.mismatches == 0 {
-    every needle: Needle { @needles.count_of(needle) == Int(needle.belongs_to(@panel)) }
-  }
+  claim every needle in @needles { needle.belongs_to(@panel) }
   claim every index, primer in @panel.primers {
     if needles.is_too_short(primer.codes, @tolerance) { @short_primers.has(index) }
   }
   claim every primer in @panel.primers { primer.codes.size <= @longest_primer }
-  claim @screens.size <= @panel.primers.size
+  claim @screens.size == @panel.primers.size
   claim every index, both in @screens {
     binding.is_pattern(both[0].pattern, @panel.primers[index].codes, :forward)
       and binding.is_pattern(both[1].pattern, @panel.primers[index].codes, :reverse)
   }
 
-// Returns none if the primers expand to more than the searcher can hold.
+// Returns none if the panel has more letters than the searcher can hold, which is over 100 million.
 pub fn Finder.compile(panel: Panel, tolerance: Tolerance) -> Finder? {
   claim if result is some(finder) { finder.panel == panel and finder.tolerance == tolerance }
 
@@ -153,14 +151,10 @@ pub fn Finder.compile(panel: Panel, tolerance: Tolerance) -> Finder? {
     if needles.is_too_short(primer.codes, tolerance) { short_primers.push(index) }
   }
 
-  screens: List<[Screen; 2]> = if tolerance.mismatches > 0 {
-    panel.primers.map(primer => [
-      Screen(Strand.forward.pattern(primer.codes)),
-      Screen(Strand.reverse.pattern(primer.codes)),
-    ])
-  } else {
-    []
-  }
+  screens: List<[Screen; 2]> = panel.primers.map(primer => [
+    Screen(Strand.forward.pattern(primer.codes)),
+    Screen(Strand.reverse.pattern(primer.codes)),
+  ])
 
   longest_primer = panel.primers.map(primer => primer.codes.size).max() else 0
   Finder { panel, tolerance, longest_primer, searcher, needles: listed, short_primers, screens }
@@ -232,7 +226,8 @@ simd fn Collector.add(edit self, hit: Hit) {
 
   needle = @finder.needles[hit.needle]
   start = hit.end - needle.bases.size - needle.offset
-  if @finder.tolerance.mismatches > 0 {
+  if @finder.tolerance.mismatches > 0
+      or needle.bases.size < @finder.panel.primers[needle.primer].codes.size {
     primer_screen = @finder.screens[needle.primer][Int(needle.strand)]
     if not primer_screen.rules_out(@template, start, @finder.tolerance.mismatches) {
       @try_place(start, needle.primer, needle.strand)

@@ -10,10 +10,11 @@ proof fn matching_site_is_real(site: Site, index: Int, finder: Finder, template:
   require finder.tolerance.mismatches == 0
   require 0 <= index < finder.needles.size, site.end <= template.size
   require site.primer == finder.needles[index].primer
+  require finder.needles[index].bases.size >= finder.panel.primers[site.primer].codes.size
   require template[site.start..site.end].equals_no_case_ascii(finder.needles[index].bases)
   claim site.is_real(finder.needles[index].strand, finder.panel, template, finder.tolerance)
 
-  // Every needle that the finder lists binds its primer.
+  // A needle that's as long as its primer binds it.
   needle = finder.needles[index]
   prove needle.belongs_to(finder.panel)
   binding.exact_sites_bind(
