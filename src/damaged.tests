@@ -1,0 +1,31 @@
+// These tests run the real main on FASTA files that were pasted or joined wrongly.
+import server/scenarios { CommandResult, run_command }
+import ./main
+
+const m13 = "m13 GTAAAACGACGGCCAGT CAGGAAACAGCTATGAC\n"
+const insert = "GTAAAACGACGGCCAGTgaattcGTCATAGCTGTTTCCTG"
+const header = "template\tstart\tend\tlength\tkind\tpair\tleft\tright\n"
+
+fn predict(templates: Str) -> CommandResult {
+  var result = CommandResult {}
+  scenarios.run(main.main, autostart: false, files: [("primers", m13)], () => {
+    result = run_command("primers -", input: templates)
+  })
+
+  result
+}
+
+test "a file whose sequences are all on their headers' lines is refused" with scenarios {
+  expect predict(">a\t{insert}\n>b\t{insert}\n; pasted from a spreadsheet\n\n") == CommandResult {
+    exit_code: 1,
+    stdout: header,
+    stderr: "amplicons: standard input: "
+      + "there are no bases (a sequence goes on the lines below its header)\n",
+  }
+}
+
+test "empty templates are allowed beside one that has a base, even an N or an X" with scenarios {
+  result = predict(">a\t{insert}\n>gap\n{each("N", "X")}\n>last\n")
+  expect result.exit_code == 0 and result.stdout == header
+  expect result.stderr.ends_with("  no-product\n")
+}
