@@ -29,3 +29,26 @@ test "empty templates are allowed beside one that has a base, even an N or an X"
   expect result.exit_code == 0 and result.stdout == header
   expect result.stderr.ends_with("  no-product\n")
 }
+
+table Line     | text: Str     | has_base: Bool {
+  bare_header  | ">t"          | false
+  pasted_row   | ">t\tACGT"    | false
+  comment      | "; ACGT"      | false
+  blank        | "\u{feff} \t" | false
+  unknown_base | "n"           | true
+  masked_base  | " X"          | true
+  product      | insert        | true
+}
+
+test "there's no verdict unless a base was searched" with scenarios {
+  var lines: List<Line> = [each(:bare_header, :pasted_row)]
+  for _ in 0..each(0..=3) { lines.push(each(Line.all)) }
+
+  result = predict(lines.map(line => line.text).join("\n"))
+  if lines.any(line => line.has_base) {
+    expect result.exit_code == 0 and result.stderr.starts_with("pair ")
+  } else {
+    expect result.exit_code == 1 and result.stdout == header
+    expect result.stderr.lines().size == 1 and result.stderr.contains("there are no bases")
+  }
+}
