@@ -74,7 +74,8 @@
   the `>`, without the spaces and tabs at its ends, and with one space for each run of them inside.
 - A name has to be UTF-8 text with no control characters. With `--full-names` that goes for the
   whole header, so a form feed is refused there unless it's at an end of the line.
-- Templates may be empty or have the same name, with or without `--full-names`.
+- Templates may have the same name, with or without `--full-names`. They may be empty, so long as
+  one in the file has a base. README.md has to give that limit.
 - Two pairs can't have the same name. A file with no pairs or no sequences is an error.
 - A primer sequence that's listed more than once is one primer, named after its first listing. Each
   of its products has one row, whose `pair` column lists every pair that makes it.

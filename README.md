@@ -37,6 +37,11 @@ Spaces and tabs around a field are dropped, and one inside a name or a primer is
 commas, an empty cell can't always be seen: if a row with tabs has no reverse primer, and the note
 `NA` in the next column, that note is read as the primer. So save a spreadsheet with commas.
 
+In the FASTA file, a sequence goes on the lines below its header. A file that has headers but not one
+base, not even an N or an X, is a mistake. **An empty template is allowed if another has a base,** so
+there's no warning if only some of the sequences are on their headers' lines, and those aren't
+searched.
+
 Give `-` for the FASTA file to read standard input. In either file, a byte-order mark at the start
 of a line is ignored, so files can be joined with `cat` as long as each ends with a line break.
 
@@ -170,6 +175,7 @@ Also only tested:
 - The table of what each code stands for, and which letter is which code.
 - Splitting the files into lines and templates, ignoring byte-order marks, and searching every
   template.
+- That a FASTA file with no bases is refused.
 - Which lines of the primer file are skipped or refused, and the order of a line's fields if it has
   no commas.
 - The templates' names, that `--full-names` changes nothing else in a run that succeeds, and that

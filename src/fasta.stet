@@ -4,7 +4,12 @@ import ./invalid { Invalid, Problem }
 // `bases` keeps the file's letter case, and has T for U.
 pub data Template { name: Text, bases: List<u8> = [] }
 
-pub type Parser { full_names: Bool, line_number: Int = 0, current: Template? = none }
+pub type Parser {
+  full_names: Bool,
+  line_number: Int = 0,
+  current: Template? = none,
+  has_bases: Bool = false,  // whether any template so far has one
+}
 
 // A template is named by its whole header if `full_names` is set, and otherwise by its first word.
 pub fn Parser.new(full_names: Bool) -> Parser { Parser { full_names } }
@@ -21,7 +26,9 @@ pub fn Parser.add_line<E>(edit self, line: [u8], handle: fn(Template) fails E) {
 
 // Returns the last template.
 pub fn Parser.finish(take self) -> Template {
-  take @current else fail Invalid { line_number: none, problem: :no_sequences }
+  last = take @current else fail Invalid { line_number: none, problem: :no_sequences }
+  if not @has_bases { fail Invalid { line_number: none, problem: :no_bases } }
+  last
 }
 
 fn Parser.read(edit self, line: [u8]) {
@@ -34,6 +41,7 @@ fn Parser.read(edit self, line: [u8]) {
 
   edit template = @current else fail Problem.missing_header
   add_bases(edit template.bases, line)
+  @has_bases = true
 }
 
 fn name_in(header: [u8], full_names: Bool) -> Text {

@@ -38,5 +38,5 @@ test "what a name can't have is refused anywhere in a full name" {
   header = each(">{char}a b", ">a{char}b", ">a {char} b", ">a b{char}c")
   expect parsed(header, full_names: true)
     == "line 1: a name has to be UTF-8 text with no control characters"
-  expect parsed(">a b{char}c") == "a="
+  expect parsed(">a b{char}c\nA") == "a=A"
 }

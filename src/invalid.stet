@@ -13,6 +13,7 @@ pub type Problem =
   | unnamed_sequence
   | lone_carriage_return
   | no_sequences
+  | no_bases
 
 pub fn Invalid.message(self) -> Text {
   if @line_number is some(number) {
@@ -35,6 +36,7 @@ fn Problem.message(self) -> Text {
     :unnamed_sequence => "the header has no name"
     :lone_carriage_return => "lines have to end with LF or CR LF, not with CR alone"
     :no_sequences => "there are no sequences"
+    :no_bases => "there are no bases (a sequence goes on the lines below its header)"
   }
 }
 

@@ -194,6 +194,9 @@ fn Limits.options(self) -> Text {
     + if @is_circular { " --circular" } else { "" }
 }
 
+// A file is a mistake if it has no bases at all.
+fn model_exit_code(templates: [Text]) -> Int { Int(templates.all(template => template.is_empty())) }
+
 fn expect_agreement(edit rng: random.Rng, case: Case) {
   Case { pairs, templates, limits, .. } = case
   primers = primer_file(edit rng, pairs)
@@ -204,15 +207,19 @@ fn expect_agreement(edit rng: random.Rng, case: Case) {
   if case.max_expansions is some(limit) { option.add(" --max-expansions {limit}") }
   scenarios.run(main.main, autostart: false, files: [("primers", primers)], () => {
     result = run_command("primers - {limits.options()} {option}", input: fasta)
-    expect result.exit_code == 0
+    expect result.exit_code == model_exit_code(templates)
 
     rows = result.stdout.lines()[1..].map(line => "{line}")
     expect rows.sorted()
       == products.map(product => model_row(product, pairs, full_names, limits)).sorted()
     expect rows.map(row => row.split('\t').list()[..2].join("\t"))
       == products.map(product => "{template_name(product.template, full_names)}\t{product.start}")
-    expect result.stderr.lines()[1..].map(line => line.words().list().join(" "))
-      == pairs.map(pair => model_verdict(pair, pairs, products, limits))
+    if result.exit_code == 0 {
+      expect result.stderr.lines()[1..].map(line => line.words().list().join(" "))
+        == pairs.map(pair => model_verdict(pair, pairs, products, limits))
+    } else {
+      expect result.stderr.lines().size == 1 and result.stderr.contains("there are no bases")
+    }
   })
 }
 
@@ -338,7 +345,7 @@ test "allowing more mismatches only adds rows, and leaves the others in order" (
     strict_limits = Limits { ..limits, mismatches: fewer }
     strict = run_command("primers - {strict_limits.options()}", input: fasta)
     loose = run_command("primers - {limits.options()}", input: fasta)
-    expect strict.exit_code == 0 and loose.exit_code == 0
+    expect strict.exit_code == model_exit_code(templates) and loose.exit_code == strict.exit_code
 
     columns = if fewer == 0 { 8 } else { 11 }
     kept = loose.stdout.lines()[1..]
@@ -384,7 +391,7 @@ fn run_case(edit rng: random.Rng, case: Case) -> (List<Row>, Text) {
   var rows = List<Row>(), verdicts = ""
   scenarios.run(main.main, autostart: false, files: [("primers", primers)], () => {
     result = run_command("primers - {case.limits.options()}", input: fasta)
-    expect result.exit_code == 0
+    expect result.exit_code == model_exit_code(case.templates)
     verdicts = result.stderr
     rows = result.stdout.lines()[1..].map(line => {
       cells = line.split('\t').list()
