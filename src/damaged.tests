@@ -52,3 +52,22 @@ test "there's no verdict unless a base was searched" with scenarios {
     expect result.stderr.lines().size == 1 and result.stderr.contains("there are no bases")
   }
 }
+
+test "a header that's lost in a comment is refused, after earlier templates' rows" with scenarios {
+  expect predict(">first\n{insert}\n>a\ntt{insert}tt\n; end>b\n\ntt{insert}tt\n") == CommandResult {
+    exit_code: 1,
+    stdout: header + "first\t0\t40\t40\tpair\tm13\tm13.F\tm13.R\n",
+    stderr: "amplicons: standard input: line 5: "
+      + "this comment has a '>' and lies within a sequence, so a header may be lost in it\n",
+  }
+}
+
+test "a comment may have a '>' unless it's between two bases of one template" with scenarios {
+  result = predict(
+    "; all written 5'->3'\n>a\n; has 12A>G\nttGTAAAACGACGGCCAGT\n; the cloning site\n"
+      + "gaattcGTCATAGCTGTTTCCTGtt\n; b has 30C>T\n>b\n{insert}\n; a -> b"
+  )
+  expect result.exit_code == 0 and result.stderr.ends_with("  multiple-products\n")
+  expect result.stdout.lines()[1..]
+    == ["a\t2\t42\t40\tpair\tm13\tm13.F\tm13.R", "b\t0\t40\t40\tpair\tm13\tm13.F\tm13.R"]
+}
