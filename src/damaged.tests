@@ -71,3 +71,26 @@ test "a comment may have a '>' unless it's between two bases of one template" wi
   expect result.stdout.lines()[1..]
     == ["a\t2\t42\t40\tpair\tm13\tm13.F\tm13.R", "b\t0\t40\t40\tpair\tm13\tm13.F\tm13.R"]
 }
+
+// The rows without their templates' names, which a join can run together.
+fn places(output: Str) -> List<Text> {
+  output.lines()[1..].map(line => line.split('\t').list()[1..].join(" "))
+}
+
+// Each file has a product, so one across the join would be a row that neither has by itself.
+test "joining two files never makes a product across the join" with scenarios {
+  var first = ">a\n{insert}"
+  for _ in 0..each(0..=2) { first.add("\n" + each(Line.all).text) }
+  first.add(each("", "\r", "\n"))
+  second = each("", "\u{feff}", "; start\n") + ">b\n" + each("", "\n; one\n") + insert
+
+  apart = places(predict(first).stdout) + places(predict(second).stdout)
+  joined = predict(first + second)
+  rows = places(joined.stdout)
+  if joined.exit_code == 0 {
+    expect rows == apart
+  } else {
+    expect joined.exit_code == 1 and not first.ends_with("\n")
+    expect rows == apart.first_items(rows.size)
+  }
+}

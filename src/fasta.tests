@@ -40,3 +40,25 @@ test "what a name can't have is refused anywhere in a full name" {
     == "line 1: a name has to be UTF-8 text with no control characters"
   expect parsed(">a b{char}c\nA") == "a=A"
 }
+
+fn has_base_before_a_header(lines: [Str]) -> Bool {
+  lines.first_where(line => line == "N" or line == ">t") == "N"
+}
+
+test "just a comment with a '>' between two bases of one template is refused" {
+  var lines: List<Str> = [">t"]
+  for _ in 0..each(0..=5) { lines.push(each(">t", "N", " ", ";a", " ;a>b")) }
+
+  lost = List.filled_by(lines.size, at => at).first_where(at => {
+    lines[at] == " ;a>b"
+      and has_base_before_a_header(lines[..at].reversed())
+      and has_base_before_a_header(lines[at..])
+  })
+
+  result = parsed(lines.join("\n"))
+  if lost is some(at) {
+    expect result.starts_with("line {at + 1}: ") and result.contains("a header may be lost")
+  } else {
+    expect result == parsed(lines.filter(line => not line.contains(";")).join("\n"))
+  }
+}
