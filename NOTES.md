@@ -35,6 +35,7 @@
 12. Where a circle was cut doesn't matter: beginning it at another base changes only starts, ends
     and the order of the rows.
 13. A panel isn't refused for being ambiguous unless one of its primers is over `--max-expansions`.
+14. Joining two FASTA files never makes a product across the join.
 
 ## Other rules
 - A product's two sites may touch, but not overlap: the forward site ends at or before the start of
@@ -65,7 +66,10 @@
   2^63 - 1 is a wrong option.
 - U is read as T, in primers and templates. Inosine (I) is refused: write N for it.
 - Any other character in a sequence, such as an alignment's `-`, is an error. Spaces, tabs, blank
-  lines and lines that start with `;` are skipped.
+  lines and lines that start with `;` are skipped, but for a comment with a `>` between two bases of
+  one template. README.md has to give that rule.
+- The message for such a comment gives its line, or the first one's if there are several. If the
+  next line of sequence has a wrong character, that's reported instead.
 - Lines end with LF or CR LF. In either file, a CR within a line is an error, even in a comment.
 - Several byte-order marks in a row at the start of a line are all ignored. One that's anywhere
   else, even after a space, is read as any other character is.

@@ -42,6 +42,11 @@ base, not even an N or an X, is a mistake. **An empty template is allowed if ano
 there's no warning if only some of the sequences are on their headers' lines, and those aren't
 searched.
 
+A line that starts with `;` is a comment. One that has a `>` in it is a mistake if it lies between
+two bases of one template, since a header may be lost in it. That happens if a file ends in a comment
+with no line break, and another is joined to it. If the first file's last template is empty, the
+comment is allowed, and the next template's rows get the empty one's name.
+
 Give `-` for the FASTA file to read standard input. In either file, a byte-order mark at the start
 of a line is ignored, so files can be joined with `cat` as long as each ends with a line break.
 
@@ -175,7 +180,8 @@ Also only tested:
 - The table of what each code stands for, and which letter is which code.
 - Splitting the files into lines and templates, ignoring byte-order marks, and searching every
   template.
-- That a FASTA file with no bases is refused.
+- That a FASTA file with no bases is refused, or one with a comment that may hold a lost header, and
+  that joining two files makes no product across the join.
 - Which lines of the primer file are skipped or refused, and the order of a line's fields if it has
   no commas.
 - The templates' names, that `--full-names` changes nothing else in a run that succeeds, and that

@@ -8,7 +8,8 @@ pub type Parser {
   full_names: Bool,
   line_number: Int = 0,
   current: Template? = none,
-  has_bases: Bool = false,  // whether any template so far has one
+  has_bases: Bool = false,    // whether any template so far has one
+  suspect_line: Int? = none,  // the first comment with a '>' after the current template's bases
 }
 
 // A template is named by its whole header if `full_names` is set, and otherwise by its first word.
@@ -21,7 +22,10 @@ pub fn Parser.add_line<E>(edit self, line: [u8], handle: fn(Template) fails E) {
 
   // This comes first, so that a mistake in a header doesn't lose the whole template above it.
   if text.starts_with(">") and @current.take() is some(template) { handle(template) }
-  @read(text) catch problem { fail Invalid { line_number: @line_number, problem } }
+  @read(text) catch problem {
+    line_number = if problem is :lost_header { @suspect_line } else { some(@line_number) }
+    fail Invalid { line_number, problem }
+  }
 }
 
 // Returns the last template.
@@ -33,15 +37,25 @@ pub fn Parser.finish(take self) -> Template {
 
 fn Parser.read(edit self, line: [u8]) {
   if line.is_empty() { return }
-  if line.starts_with(";") { return invalid.check_one_line(line) }
+  if line.starts_with(";") { return @read_comment(line) }
   if line.strip_prefix(">") is some(header) {
     @current = Template { name: name_in(header, @full_names) }
+    @suspect_line = none
     return
   }
 
   edit template = @current else fail Problem.missing_header
   add_bases(edit template.bases, line)
   @has_bases = true
+  if @suspect_line is not none { fail Problem.lost_header }
+}
+
+// If a file ends in a comment with no line break, that takes in the header of one that's joined to
+// it. Any more bases would then be added to the wrong template.
+fn Parser.read_comment(edit self, line: [u8]) {
+  invalid.check_one_line(line)
+  follows_bases = @current is some(template) and not template.bases.is_empty()
+  if follows_bases and line.has('>') and @suspect_line is none { @suspect_line = @line_number }
 }
 
 fn name_in(header: [u8], full_names: Bool) -> Text {

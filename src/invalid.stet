@@ -11,6 +11,7 @@ pub type Problem =
   | no_pairs
   | missing_header
   | unnamed_sequence
+  | lost_header
   | lone_carriage_return
   | no_sequences
   | no_bases
@@ -34,6 +35,8 @@ fn Problem.message(self) -> Text {
     :no_pairs => "there are no primer pairs"
     :missing_header => "expected a FASTA header, which starts with '>'"
     :unnamed_sequence => "the header has no name"
+    :lost_header =>
+      "this comment has a '>' and lies within a sequence, so a header may be lost in it"
     :lone_carriage_return => "lines have to end with LF or CR LF, not with CR alone"
     :no_sequences => "there are no sequences"
     :no_bases => "there are no bases (a sequence goes on the lines below its header)"
