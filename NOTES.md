@@ -60,6 +60,8 @@
   This rule, the two above, the one lap of a circle and the limits on mismatches can each hide a
   product, so README.md has to give them all near its top. It also has to say that counting letters
   doesn't predict melting or yield.
+- A 5' tail counts as mismatches. README.md has to say near its top to leave it off, and to add its
+  length to the product's.
 - With `--exact-end 0`, a primer with no more letters than `--mismatches` binds at every place, even
   in a run of Ns.
 - `--exact-end` is checked even with `--mismatches 0`, where it changes nothing. A number above

@@ -9,6 +9,8 @@ These can hide a product with no warning, so that a pair is wrongly called ok:
 - **A site with too many mismatches isn't found.** By default one is too many, and you can allow up
   to three in each primer.
 - **Nor is one that mismatches at the primer's 3' end,** which by default is its last three letters.
+- **A 5' tail counts as mismatches,** so a primer with a restriction site or an adapter that the
+  template lacks isn't found. Leave the tail off, and add its length to the product's.
 - **A site has no gaps,** so one with an inserted or a missing base isn't found. Nor is one that
   hangs over an end of a linear template.
 - **Templates are linear unless you give `--circular`,** whatever their headers say. Without it, a

@@ -142,3 +142,11 @@ test "any other value is a wrong option" with scenarios {
     expect result.exit_code == 2 and result.stdout == "" and result.stderr.contains(option)
   })
 }
+
+test "a 5' tail counts as mismatches" with scenarios {
+  templates = ">clone\ncacgacgttGTAAAACGACGGCCAGTgaattcGTCATAGCTGTTTCCTG\n"
+  options = "--circular --mismatches 3"
+  expect predict(m13, templates, options).verdicts == ["m13 1 1 0 0 ok"]
+  expect predict("m13 GCGGAATTCGTAAAACGACGGCCAGT CAGGAAACAGCTATGAC", templates, options).verdicts
+    == ["m13 0 0 0 0 no-product"]
+}
