@@ -1,16 +1,7 @@
 # Notes
 
 ## Open questions about the spec
-1. **Should a product ever go more than once round a circle?** The ticket for `--circular` says to
-   read on "as far as `--max-size` allows". On a 3,486-base plasmid with a 900-base product, the
-   default of 5,000 would reach the same reverse site again, at 4,386 bases. That would show one
-   pair of sites twice, against rule 1, and flag a good pair `multiple-products`. So reading stops
-   after one lap, and no product is longer than its circle. That holds even if `--min-size` hides
-   the shorter product.
-2. **Should back-to-back primers whose sites overlap make a product?** Some ways to mutate or open a
-   plasmid use them, and copy all of it and the overlap again. The ticket says that two sites may
-   touch but not overlap, so for now they make none. If they only touch, the product is the whole
-   circle.
+None.
 
 ## Rules that must always hold
 1. Every product that I'm shown has a forward site upstream of a reverse-complement site on the same
@@ -41,6 +32,10 @@
 - A product's two sites may touch, but not overlap: the forward site ends at or before the start of
   the reverse site. On a circle, the reverse site also ends by the time that the forward site comes
   round again.
+- No product is longer than its circle, even if `--max-size` has room for another lap and
+  `--min-size` hides the shorter product.
+- Back-to-back primers whose sites overlap make no product. If the sites only touch, the product is
+  the whole circle.
 - All pairs share one tube, so primers from different pairs make `cross` products. These are flagged
   for both pairs, but don't count toward "no product" or "more than one".
 - Products are counted for the whole file, and not for each template.
