@@ -39,15 +39,15 @@ Spaces and tabs around a field are dropped, and one inside a name or a primer is
 commas, an empty cell can't always be seen: if a row with tabs has no reverse primer, and the note
 `NA` in the next column, that note is read as the primer. So save a spreadsheet with commas.
 
-In the FASTA file, a sequence goes on the lines below its header. A file that has headers but not one
-base, not even an N or an X, is a mistake. **An empty template is allowed if another has a base,** so
-there's no warning if only some of the sequences are on their headers' lines, and those aren't
-searched.
+In the FASTA file, a sequence goes on the lines below its header. A file that has headers but not
+one base, not even an N or an X, is a mistake. **An empty template is allowed if another has a
+base,** so there's no warning if only some of the sequences are on their headers' lines, and those
+aren't searched.
 
 A line that starts with `;` is a comment. One that has a `>` in it is a mistake if it lies between
-two bases of one template, since a header may be lost in it. That happens if a file ends in a comment
-with no line break, and another is joined to it. If the first file's last template is empty, the
-comment is allowed, and the next template's rows get the empty one's name.
+two bases of one template, since a header may be lost in it. That happens if a file ends in a
+comment with no line break, and another is joined to it. If the first file's last template is empty,
+the comment is allowed, and the next template's rows get the empty one's name.
 
 Give `-` for the FASTA file to read standard input. In either file, a byte-order mark at the start
 of a line is ignored, so files can be joined with `cat` as long as each ends with a line break.
@@ -203,10 +203,10 @@ they run it on all 3,486 cuts of a plasmid, and time it on 50 million bases. Oth
 that a primer that 40,000 pairs share doesn't slow a run down, and that a primer with 31 Ns, or
 1,000 pairs with six in every primer, take under 10 seconds.
 
-One sequence is in memory at a time. 10,000 pairs on a billion random bases, in four sequences,
-took 4 seconds and 270 MB. Ambiguous primers take at most about 1 GB more than plain ones, however
-many sequences they stand for. These have 26 letters, with six Ns at random places, and were run on
-5 million bases:
+One sequence is in memory at a time. 10,000 pairs on a billion random bases, in four sequences, took
+4 seconds and 270 MB. Searching for ambiguous primers took less than 1 GB more than for plain ones,
+however many sequences they stood for. These have 26 letters, with six Ns at random places, and were
+run on 5 million bases:
 
 | Pairs | Mismatches | Seconds | Memory |
 |-|-|-|-|
@@ -215,8 +215,9 @@ many sequences they stand for. These have 26 letters, with six Ns at random plac
 | 10,000 | 1 | 4 | 200 MB |
 | 100,000 | 0 | 6 | 470 MB |
 
-The search library holds about 100 million letters of primers, plain or ambiguous, which is 2 million
-pairs of 25. A panel that it can't hold is refused.
+The search library holds about 100 million letters of primers, whether they're plain or ambiguous,
+and a panel that it can't hold is refused. 2 million plain pairs of 25 letters took a minute and 9.4
+GB.
 
 `--circular` only searches again within a primer's length of the origin, whatever `--max-size` is.
 For 100 pairs on 250 million bases, it made no difference to the time or the memory.
