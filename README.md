@@ -216,8 +216,8 @@ run on 5 million bases:
 | 100,000 | 0 | 6 | 470 MB |
 
 The search library holds about 100 million letters of primers, whether they're plain or ambiguous,
-and a panel that it can't hold is refused. 2 million plain pairs of 25 letters took a minute and 9.4
-GB.
+and a panel that it can't hold is refused. 2 million plain pairs of 25 letters took a minute and
+9.4 GB.
 
 `--circular` only searches again within a primer's length of the origin, whatever `--max-size` is.
 For 100 pairs on 250 million bases, it made no difference to the time or the memory.

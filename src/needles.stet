@@ -18,6 +18,11 @@ pub spec fn Needle.belongs_to(self, panel: Panel) -> Bool {
   panel.primers.get(@primer) is some(primer) and @fits(primer.codes)
 }
 
+// Whether the needle is shorter than its primer, so that a match of it may not be a site.
+pub fn Needle.is_part(self, panel: Panel) -> Bool {
+  panel.primers.get(@primer) is some(primer) and @bases.size < primer.codes.size
+}
+
 // Whether the needle is at its place among these letters.
 pub spec fn Needle.is_in(self, letters: [u8]) -> Bool {
   @offset + @bases.size <= letters.size

@@ -112,8 +112,8 @@ pub spec fn Sites.are_exact_up_to(
 }
 
 // `needles` is in the order of the searcher's. `short_primers` has the indexes of the primers that
-// have no needles, and so are tried at every place. `screens` has one for each primer on each
-// strand.
+// have no needles, and so are tried at every place. If any needle is just a part of its primer,
+// `screens` has one for each primer on each strand.
 pub type Finder {
   pub readonly panel: read Panel,
   pub readonly tolerance: Tolerance,
@@ -129,7 +129,10 @@ pub type Finder {
     if needles.is_too_short(primer.codes, @tolerance) { @short_primers.has(index) }
   }
   claim every primer in @panel.primers { primer.codes.size <= @longest_primer }
-  claim @screens.size == @panel.primers.size
+  claim @screens.size <= @panel.primers.size
+  claim if @tolerance.mismatches > 0 or any needle in @needles { needle.is_part(@panel) } {
+    @screens.size == @panel.primers.size
+  }
   claim every index, both in @screens {
     binding.is_pattern(both[0].pattern, @panel.primers[index].codes, :forward)
       and binding.is_pattern(both[1].pattern, @panel.primers[index].codes, :reverse)
@@ -151,10 +154,15 @@ pub fn Finder.compile(panel: Panel, tolerance: Tolerance) -> Finder? {
     if needles.is_too_short(primer.codes, tolerance) { short_primers.push(index) }
   }
 
-  screens: List<[Screen; 2]> = panel.primers.map(primer => [
-    Screen(Strand.forward.pattern(primer.codes)),
-    Screen(Strand.reverse.pattern(primer.codes)),
-  ])
+  has_parts = tolerance.mismatches > 0 or listed.any(needle => needle.is_part(panel))
+  screens: List<[Screen; 2]> = if has_parts {
+    panel.primers.map(primer => [
+      Screen(Strand.forward.pattern(primer.codes)),
+      Screen(Strand.reverse.pattern(primer.codes)),
+    ])
+  } else {
+    []
+  }
 
   longest_primer = panel.primers.map(primer => primer.codes.size).max() else 0
   Finder { panel, tolerance, longest_primer, searcher, needles: listed, short_primers, screens }
@@ -226,8 +234,7 @@ simd fn Collector.add(edit self, hit: Hit) {
 
   needle = @finder.needles[hit.needle]
   start = hit.end - needle.bases.size - needle.offset
-  if @finder.tolerance.mismatches > 0
-      or needle.bases.size < @finder.panel.primers[needle.primer].codes.size {
+  if @finder.tolerance.mismatches > 0 or needle.is_part(@finder.panel) {
     primer_screen = @finder.screens[needle.primer][Int(needle.strand)]
     if not primer_screen.rules_out(@template, start, @finder.tolerance.mismatches) {
       @try_place(start, needle.primer, needle.strand)

@@ -10,7 +10,7 @@ proof fn matching_site_is_real(site: Site, index: Int, finder: Finder, template:
   require finder.tolerance.mismatches == 0
   require 0 <= index < finder.needles.size, site.end <= template.size
   require site.primer == finder.needles[index].primer
-  require finder.needles[index].bases.size >= finder.panel.primers[site.primer].codes.size
+  require not finder.needles[index].is_part(finder.panel)
   require template[site.start..site.end].equals_no_case_ascii(finder.needles[index].bases)
   claim site.is_real(finder.needles[index].strand, finder.panel, template, finder.tolerance)
 
