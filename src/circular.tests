@@ -1,35 +1,19 @@
 // These tests run the real main with --circular.
-import server/scenarios { run_command }
-import ./main
+import server/scenarios
+import ./command { Outcome, predict }
 
-const m13 = "m13 GTAAAACGACGG CAGGAAACAGCT\n"
-
-// The lines below each header, with one space between cells.
-data Outcome { rows: List<Text> = [], verdicts: List<Text> = [] }
-
-fn cells(output: Str) -> List<Text> {
-  output.lines()[1..].map(line => line.words().list().join(" "))
-}
-
-fn predict(primers: Str, templates: Str, options: Str) -> Outcome {
-  var outcome = Outcome {}
-  scenarios.run(main.main, autostart: false, files: [("primers", primers)], () => {
-    result = run_command("{options} primers -", input: templates)
-    expect result.exit_code == 0
-    outcome = Outcome { rows: cells(result.stdout), verdicts: cells(result.stderr) }
-  })
-
-  outcome
-}
+// Primers of 12 letters leave room for a product on a circle that fits on one line.
+const short_pair = "p GTAAAACGACGG CAGGAAACAGCT\n"
 
 test "a product across the origin is found with the option, whatever the header says"
     with scenarios {
   templates = ">p1 circular\nCCTCATGCAATTCAGCTGTTTCCTGAAAACCATGTCCGTAATGTAGGCGAAATAGTAAAC\n"
     + "CATTTGTAAAACGACGGTTT\n"
-  outcome = predict(m13, templates, "--circular --max-size 50")
-  expect outcome.rows == ["p1 65 105 40 pair m13 m13.F m13.R"]
-  expect outcome.verdicts == ["m13 1 0 0 ok"]
-  expect predict(m13, templates, "--max-size 50") == Outcome { verdicts: ["m13 0 0 0 no-product"] }
+  outcome = predict(short_pair, templates, "--circular --max-size 50")
+  expect outcome.rows == ["p1 65 105 40 pair p p.F p.R"]
+  expect outcome.verdicts == ["p 1 0 0 ok"]
+  expect predict(short_pair, templates, "--max-size 50")
+    == Outcome { verdicts: ["p 0 0 0 no-product"] }
 }
 
 test "the origin may be within either site, between them or at an end" with scenarios {
@@ -40,16 +24,16 @@ test "the origin may be within either site, between them or at an end" with scen
       + ">d\nGTTCCTCCTTATTCAGGACCTAACCTGAGGTAAACCAGGTCGTAAAACGACGGTACGGAGGATACCAAAAGCTGTTTCCT\n"
       + ">e\nTTCCTCCTTATTCAGGACCTAACCTGAGGTAAACCAGGTCGTAAAACGACGGTACGGAGGATACCAAAAGCTGTTTCCTG\n"
       + ">f\nGTAAAACGACGGTACGGAGGATACCAAAAGCTGTTTCCTGTTCCTCCTTATTCAGGACCTAACCTGAGGTAAACCAGGTC\n"
-  outcome = predict(m13, templates, "--circular --max-size 50")
+  outcome = predict(short_pair, templates, "--circular --max-size 50")
   expect outcome.rows == [
-    "a 79 119 40 pair m13 m13.F m13.R",
-    "b 69 109 40 pair m13 m13.F m13.R",
-    "c 51 91 40 pair m13 m13.F m13.R",
-    "d 41 81 40 pair m13 m13.F m13.R",
-    "e 40 80 40 pair m13 m13.F m13.R",
-    "f 0 40 40 pair m13 m13.F m13.R",
+    "a 79 119 40 pair p p.F p.R",
+    "b 69 109 40 pair p p.F p.R",
+    "c 51 91 40 pair p p.F p.R",
+    "d 41 81 40 pair p p.F p.R",
+    "e 40 80 40 pair p p.F p.R",
+    "f 0 40 40 pair p p.F p.R",
   ]
-  expect outcome.verdicts == ["m13 6 0 0 multiple-products"]
+  expect outcome.verdicts == ["p 6 0 0 multiple-products"]
 }
 
 test "the size window holds across the origin" with scenarios {
@@ -58,10 +42,9 @@ test "the size window holds across the origin" with scenarios {
       + ">n40\nGCAATGACAGCTGTTTCCTGGGATATATATTAAAAAGTGTTTTAAGATACATTGAGGCCCGTAAAACGACGGGGAAATAG\n"
       + ">n41\nTCCTCGCCCAGCTGTTTCCTGTGAAGCATTGCTTTGTGAAGAGGGACTTCAGCCAATAGAGTAAAACGACGGGTTCGTGC\n"
       + ">n42\nCCGGCTCATTAGCTGTTTCCTGCTTCATGTGCAACCTAGGGAGAATGTGTACATACGCTCGTAAAACGACGGCCTGCATA\n"
-  outcome = predict(m13, templates, "--circular --min-size 40 --max-size 41")
-  expect outcome.rows
-    == ["n40 60 100 40 pair m13 m13.F m13.R", "n41 60 101 41 pair m13 m13.F m13.R"]
-  expect outcome.verdicts == ["m13 2 0 0 multiple-products"]
+  outcome = predict(short_pair, templates, "--circular --min-size 40 --max-size 41")
+  expect outcome.rows == ["n40 60 100 40 pair p p.F p.R", "n41 60 101 41 pair p p.F p.R"]
+  expect outcome.verdicts == ["p 2 0 0 multiple-products"]
 }
 
 test "two sites may touch at the origin, but not overlap" with scenarios {
@@ -78,10 +61,10 @@ test "a site across the origin has its mismatches listed, and its exact end has 
     ">a\nCGCCGGCGGCCCACCCAGTATTAGCTGTTTCCTTCCTAACGGAGCATAAATCCCACCCGAACTAAGTTTGTCGAGTCAAA\n"
       + ">b\nTTACTGGGGACTCGGTCTCCAGGTAAGACGGGCTCATTCATAAACGGTAAAACGACGGACCTTGGTCCAAGATCAGCTTT\n"
       + ">c\nCGAAGGTTACTAAGGGGTATAAAGCTGTTTCCTGTCTTCTATTTGTGGGTGGGAACACTTAGTAGACTTGCAATGTAAAA\n"
-  outcome = predict(m13, templates, "--circular --max-size 50 --mismatches 2")
+  outcome = predict(short_pair, templates, "--circular --max-size 50 --mismatches 2")
   expect outcome.rows
-    == ["a 74 114 40 pair m13 m13.F m13.R 3 4,10 12", "b 46 86 40 pair m13 m13.F m13.R 2 - 5,9"]
-  expect outcome.verdicts == ["m13 2 0 0 0 no-exact-product,multiple-products"]
+    == ["a 74 114 40 pair p p.F p.R 3 4,10 12", "b 46 86 40 pair p p.F p.R 2 - 5,9"]
+  expect outcome.verdicts == ["p 2 0 0 0 no-exact-product,multiple-products"]
 }
 
 test "each template is a circle of its own, and makes self and cross products too" with scenarios {
@@ -90,16 +73,17 @@ test "each template is a circle of its own, and makes self and cross products to
     + ">cross\nACGAAGCTGTTTCCTGACCGTTGCGGTCAATCTTGTCGCGTAATACGACTCAAAAGGTAA\n"
     + ">x\nGCTGATGAATTTGAAGCAGTGGCCGGGAGTGTGTGCTCAGGAGTTCTAATACGACTCAGT\n"
     + ">y\nCCGCAATAACTAGCCATGACACGATAGAGAGAGAACATCCTGTTGGGCTTAATGATATAG\n"
-  outcome = predict(m13 + "t7 TAATACGACTCA GCTAGTTATTGC", templates, "--circular --max-size 50")
-  expect outcome.rows == ["self 45 75 30 self m13 m13.F m13.F", "cross 40 76 36 cross - t7.F m13.R"]
+  outcome =
+    predict(short_pair + "q TAATACGACTCA GCTAGTTATTGC", templates, "--circular --max-size 50")
+  expect outcome.rows == ["self 45 75 30 self p p.F p.F", "cross 40 76 36 cross - q.F p.R"]
   expect outcome.verdicts
-    == ["m13 1 1 1 self-priming,cross-priming", "t7 0 0 1 no-product,cross-priming"]
+    == ["p 1 1 1 self-priming,cross-priming", "q 0 0 1 no-product,cross-priming"]
 }
 
 test "the default window reaches across a plasmid's origin, from the other strand" with scenarios {
   plasmid = "{"a".repeat(488)}CCGTCGTTTTAC{"a".repeat(4300)}CAGGAAACAGCT{"a".repeat(388)}"
-  expect predict(m13, ">clone\n{plasmid}", "--circular")
-    == Outcome { rows: ["clone 4800 5700 900 pair m13 m13.R m13.F"], verdicts: ["m13 1 0 0 ok"] }
+  expect predict(short_pair, ">clone\n{plasmid}", "--circular")
+    == Outcome { rows: ["clone 4800 5700 900 pair p p.R p.F"], verdicts: ["p 1 0 0 ok"] }
 }
 
 test "two sites make one product, even if the window has room for another lap" with scenarios {
@@ -107,18 +91,19 @@ test "two sites make one product, even if the window has room for another lap" w
   cut = each(0, 1, 11, 12, 500, 891, 902, 903, 3485)
   start = (3486 - cut) % 3486
   templates = ">clone\n{plasmid[cut..]}{plasmid[..cut]}"
-  expect predict(m13, templates, "--circular {each("", "--max-size {1 << 56}")}") == Outcome {
-    rows: ["clone {start} {start + 903} 903 pair m13 m13.F m13.R"],
-    verdicts: ["m13 1 0 0 ok"],
-  }
+  expect predict(short_pair, templates, "--circular {each("", "--max-size {1 << 56}")}")
+    == Outcome {
+      rows: ["clone {start} {start + 903} 903 pair p p.F p.R"],
+      verdicts: ["p 1 0 0 ok"],
+    }
 
-  expect predict(m13, templates, "--circular --min-size 904").rows.is_empty()
+  expect predict(short_pair, templates, "--circular --min-size 904").rows.is_empty()
 }
 
 test "primers that face away make the whole circle if they touch, and nothing if they overlap"
     with scenarios {
   templates = ">touch\nccAGCTGTTTCCTGGTAAAACGACGGcc\n>overlap\nccAGCTGTTTCCTGTAAAACGACGGcc\n"
-  expect predict(m13, templates, "--circular").rows == ["touch 14 42 28 pair m13 m13.F m13.R"]
+  expect predict(short_pair, templates, "--circular").rows == ["touch 14 42 28 pair p p.F p.R"]
 }
 
 test "a circle that's too small for two sites makes nothing" with scenarios {

@@ -1,31 +1,19 @@
 // These tests run the real main on FASTA files that were pasted or joined wrongly.
-import server/scenarios { CommandResult, run_command }
-import ./main
-
-const m13 = "m13 GTAAAACGACGGCCAGT CAGGAAACAGCTATGAC\n"
-const insert = "GTAAAACGACGGCCAGTgaattcGTCATAGCTGTTTCCTG"
-const header = "template\tstart\tend\tlength\tkind\tpair\tleft\tright\n"
-
-fn predict(templates: Str) -> CommandResult {
-  var result = CommandResult {}
-  scenarios.run(main.main, autostart: false, files: [("primers", m13)], () => {
-    result = run_command("primers -", input: templates)
-  })
-
-  result
-}
+import server/scenarios { CommandResult }
+import ./command { header, m13, m13_product, run }
 
 test "a file whose sequences are all on their headers' lines is refused" with scenarios {
-  expect predict(">a\t{insert}\n>b\t{insert}\n; pasted from a spreadsheet\n\n") == CommandResult {
-    exit_code: 1,
-    stdout: header,
-    stderr: "amplicons: standard input: "
-      + "there are no bases (a sequence goes on the lines below its header)\n",
-  }
+  expect run(m13, ">a\t{m13_product}\n>b\t{m13_product}\n; pasted from a spreadsheet\n\n")
+    == CommandResult {
+      exit_code: 1,
+      stdout: header,
+      stderr: "amplicons: standard input: "
+        + "there are no bases (a sequence goes on the lines below its header)\n",
+    }
 }
 
 test "empty templates are allowed beside one that has a base, even an N or an X" with scenarios {
-  result = predict(">a\t{insert}\n>gap\n{each("N", "X")}\n>last\n")
+  result = run(m13, ">a\t{m13_product}\n>gap\n{each("N", "X")}\n>last\n")
   expect result.exit_code == 0 and result.stdout == header
   expect result.stderr.ends_with("  no-product\n")
 }
@@ -37,14 +25,14 @@ table Line     | text: Str     | has_base: Bool {
   blank        | "\u{feff} \t" | false
   unknown_base | "n"           | true
   masked_base  | " X"          | true
-  product      | insert        | true
+  product      | m13_product   | true
 }
 
 test "there's no verdict unless a base was searched" with scenarios {
   var lines: List<Line> = [each(:bare_header, :pasted_row)]
   for _ in 0..each(0..=3) { lines.push(each(Line.all)) }
 
-  result = predict(lines.map(line => line.text).join("\n"))
+  result = run(m13, lines.map(line => line.text).join("\n"))
   if lines.any(line => line.has_base) {
     expect result.exit_code == 0 and result.stderr.starts_with("pair ")
   } else {
@@ -54,18 +42,20 @@ test "there's no verdict unless a base was searched" with scenarios {
 }
 
 test "a header that's lost in a comment is refused, after earlier templates' rows" with scenarios {
-  expect predict(">first\n{insert}\n>a\ntt{insert}tt\n; end>b\n\ntt{insert}tt\n") == CommandResult {
-    exit_code: 1,
-    stdout: header + "first\t0\t40\t40\tpair\tm13\tm13.F\tm13.R\n",
-    stderr: "amplicons: standard input: line 5: "
-      + "this comment has a '>' and lies within a sequence, so a header may be lost in it\n",
-  }
+  expect run(m13, ">first\n{m13_product}\n>a\ntt{m13_product}tt\n; end>b\n\ntt{m13_product}tt\n")
+    == CommandResult {
+      exit_code: 1,
+      stdout: header + "first\t0\t40\t40\tpair\tm13\tm13.F\tm13.R\n",
+      stderr: "amplicons: standard input: line 5: "
+        + "this comment has a '>' and lies within a sequence, so a header may be lost in it\n",
+    }
 }
 
 test "a comment may have a '>' unless it's between two bases of one template" with scenarios {
-  result = predict(
+  result = run(
+    m13,
     "; all written 5'->3'\n>a\n; has 12A>G\nttGTAAAACGACGGCCAGT\n; the cloning site\n"
-      + "gaattcGTCATAGCTGTTTCCTGtt\n; b has 30C>T\n>b\n{insert}\n; a -> b"
+      + "gaattcGTCATAGCTGTTTCCTGtt\n; b has 30C>T\n>b\n{m13_product}\n; a -> b",
   )
   expect result.exit_code == 0 and result.stderr.ends_with("  multiple-products\n")
   expect result.stdout.lines()[1..]
@@ -79,13 +69,13 @@ fn places(output: Str) -> List<Text> {
 
 // Each file has a product, so one across the join would be a row that neither has by itself.
 test "joining two files never makes a product across the join" with scenarios {
-  var first = ">a\n{insert}"
+  var first = ">a\n{m13_product}"
   for _ in 0..each(0..=2) { first.add("\n" + each(Line.all).text) }
   first.add(each("", "\r", "\n"))
-  second = each("", "\u{feff}", "; start\n") + ">b\n" + each("", "\n; one\n") + insert
+  second = each("", "\u{feff}", "; start\n") + ">b\n" + each("", "\n; one\n") + m13_product
 
-  apart = places(predict(first).stdout) + places(predict(second).stdout)
-  joined = predict(first + second)
+  apart = places(run(m13, first).stdout) + places(run(m13, second).stdout)
+  joined = run(m13, first + second)
   rows = places(joined.stdout)
   if joined.exit_code == 0 {
     expect rows == apart

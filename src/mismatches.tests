@@ -1,31 +1,8 @@
 // These tests run the real main with --mismatches.
-import server/scenarios { run_command }
-import ./main
+import server/scenarios
+import ./command { header, m13, predict, run, t7 }
 
-const m13 = "m13 GTAAAACGACGGCCAGT CAGGAAACAGCTATGAC\n"
-const t7 = "t7 TAATACGACTCACTATAGGG GCTAGTTATTGCTCAGCGG\n"
 const v4 = "v4 GTGYCAGCMGCCGCGGTAA GGACTACNVGGGTWTCTAAT\n"
-const exact_header = "template\tstart\tend\tlength\tkind\tpair\tleft\tright"
-
-// The lines below each header, with one space between cells.
-data Outcome { rows: List<Text> = [], verdicts: List<Text> = [] }
-
-fn predict(primers: Str, templates: Str, options: Str) -> Outcome {
-  var outcome = Outcome {}
-  scenarios.run(main.main, autostart: false, files: [("primers", primers)], () => {
-    result = run_command("{options} primers -", input: templates)
-    expect result.exit_code == 0
-    rows = result.stdout.lines()
-    expect rows[0] == "{exact_header}\tmismatches\tleft_positions\tright_positions"
-    expect rows.all(row => row.split('\t').count() == 11)
-    outcome.rows = rows[1..].map(row => row.replace("\t", " "))
-    verdicts = result.stderr.lines().map(line => line.words().list().join(" "))
-    expect verdicts[0] == "pair products exact self cross flags"
-    outcome.verdicts = copy verdicts[1..]
-  })
-
-  outcome
-}
 
 test "a product with a mismatch is shown, with its position" with scenarios {
   templates = ">clone1\nCCGGAAAACGACGGCCAGTTTTTTGTCATAGCTGTTTCCTGGG\n"
@@ -105,22 +82,18 @@ test "a pair's exact products include its self products, and not its cross produ
 }
 
 test "a pair with one exact product is ok, in a table whose numbers line up" with scenarios {
-  scenarios.run(main.main, autostart: false, files: [("primers", "p AACGG CAGAC")], () => {
-    expect run_command("--mismatches 1 primers -", input: ">t\nAACGGGTCTG").stderr.lines()
-      == ["pair  products  exact  self  cross  flags", "p            1      1     0      0  ok"]
-  })
+  expect run("p AACGG CAGAC", ">t\nAACGGGTCTG", "--mismatches 1").stderr.lines()
+    == ["pair  products  exact  self  cross  flags", "p            1      1     0      0  ok"]
 }
 
 test "with no mismatches allowed, the output is as it is without the options" with scenarios {
   templates = ">clone1\nCCGGAAAACGACGGCCAGTTTTTTGTCATAGCTGTTTCCTGGG\n"
     + ">clone2\nCCGTAAAACGACGGCCAGTTTTTTGTCATAGCTGTTTCCTGGG\n"
-  scenarios.run(main.main, autostart: false, files: [("primers", m13)], () => {
-    result = run_command("--mismatches 0 --exact-end 0 primers -", input: templates)
-    expect result == run_command("primers -", input: templates)
-    expect result.exit_code == 0
-    expect result.stdout == "{exact_header}\nclone2\t2\t41\t39\tpair\tm13\tm13.F\tm13.R\n"
-    expect result.stderr == "pair  products  self  cross  flags\nm13          1     0      0  ok\n"
-  })
+  result = run(m13, templates, "--mismatches 0 --exact-end 0")
+  expect result == run(m13, templates)
+  expect result.exit_code == 0
+  expect result.stdout == "{header}clone2\t2\t41\t39\tpair\tm13\tm13.F\tm13.R\n"
+  expect result.stderr == "pair  products  self  cross  flags\nm13          1     0      0  ok\n"
 }
 
 test "an exact end of any length is accepted" with scenarios {
@@ -137,10 +110,8 @@ test "any other value is a wrong option" with scenarios {
     ("--exact-end", "-1"),
     ("--exact-end", "all"),
   )
-  scenarios.run(main.main, autostart: false, files: [("primers", m13)], () => {
-    result = run_command("{option} {value} primers -", input: ">t\nACGT")
-    expect result.exit_code == 2 and result.stdout == "" and result.stderr.contains(option)
-  })
+  result = run(m13, ">t\nACGT", "{option} {value}")
+  expect result.exit_code == 2 and result.stdout == "" and result.stderr.contains(option)
 }
 
 test "a 5' tail counts as mismatches" with scenarios {
