@@ -1,7 +1,7 @@
 // These tests run the real main on primers that stand for very many sequences.
 import random
 import server/scenarios { CommandResult }
-import ./command { m13_product, predict, run }
+import ./command { m13_product, predict, run_on }
 
 const adapter = "TCGTCGGCAGCGTCAGATGTGTATAAGAGACAG"
 const tagged = "u {adapter}NNNNNNNNNNNGTAAAACGACGGCCAGT CAGGAAACAGCTATGAC\n"
@@ -19,7 +19,7 @@ test "a primer with a tag of 11 Ns is taken at its limit, and refused below it" 
   expect outcome.rows == ["t 0 84 84 pair u u.F u.R"]
   expect outcome.verdicts == ["u 1 0 0 ok"]
 
-  expect run(tagged, templates, "--max-expansions 4194303") == CommandResult {
+  expect run_on(tagged, templates, "--max-expansions 4194303") == CommandResult {
     exit_code: 1,
     stderr: "amplicons: primers: line 1: "
       + "u.F stands for more than 4,194,303 sequences (see --max-expansions)\n",

@@ -20,7 +20,7 @@ pub fn with_files(primers: [u8], templates: [u8], scene: fn()) {
 }
 
 // Runs the command once, with the templates on its standard input.
-pub fn run(primers: [u8], templates: [u8], options: Str = "") -> CommandResult {
+pub fn run_on(primers: [u8], templates: [u8], options: Str = "") -> CommandResult {
   var result = CommandResult {}
   with_files(primers, "", () => {
     result = run_command("{options} primers -", input: templates)
@@ -42,9 +42,9 @@ pub fn verdicts_of(result: CommandResult) -> List<Text> {
 
 fn single_spaced(line: Str) -> Text { line.words().list().join(" ") }
 
-// Like `run`, but the command has to succeed, with the columns that its options call for.
+// Like `run_on`, but the command has to succeed, with the columns that its options call for.
 pub fn predict(primers: Str, templates: Str, options: Str = "") -> Outcome {
-  result = run(primers, templates, options)
+  result = run_on(primers, templates, options)
   expect result.exit_code == 0
 
   has_mismatches = options.contains("--mismatches") and not options.contains("--mismatches 0")
@@ -58,4 +58,9 @@ pub fn predict(primers: Str, templates: Str, options: Str = "") -> Outcome {
   expect result.stdout.lines().all(line => line.split('\t').count() == width)
   expect single_spaced(result.stderr.lines()[0]) == headings
   Outcome { rows: rows_of(result), verdicts: verdicts_of(result) }
+}
+
+// The exit code, and the first line of the message.
+pub fn refusal_of(result: CommandResult) -> (Int, Text) {
+  (result.exit_code, result.stderr.lines()[0])
 }

@@ -1,9 +1,9 @@
 // These tests run the real main on FASTA files that were pasted or joined wrongly.
 import server/scenarios { CommandResult }
-import ./command { header, m13, m13_product, run }
+import ./command { header, m13, m13_product, run_on }
 
 test "a file whose sequences are all on their headers' lines is refused" with scenarios {
-  expect run(m13, ">a\t{m13_product}\n>b\t{m13_product}\n; pasted from a spreadsheet\n\n")
+  expect run_on(m13, ">a\t{m13_product}\n>b\t{m13_product}\n; pasted from a spreadsheet\n\n")
     == CommandResult {
       exit_code: 1,
       stdout: header,
@@ -13,7 +13,7 @@ test "a file whose sequences are all on their headers' lines is refused" with sc
 }
 
 test "empty templates are allowed beside one that has a base, even an N or an X" with scenarios {
-  result = run(m13, ">a\t{m13_product}\n>gap\n{each("N", "X")}\n>last\n")
+  result = run_on(m13, ">a\t{m13_product}\n>gap\n{each("N", "X")}\n>last\n")
   expect result.exit_code == 0 and result.stdout == header
   expect result.stderr.ends_with("  no-product\n")
 }
@@ -32,7 +32,7 @@ test "there's no verdict unless a base was searched" with scenarios {
   var lines: List<Line> = [each(:bare_header, :pasted_row)]
   for _ in 0..each(0..=3) { lines.push(each(Line.all)) }
 
-  result = run(m13, lines.map(line => line.text).join("\n"))
+  result = run_on(m13, lines.map(line => line.text).join("\n"))
   if lines.any(line => line.has_base) {
     expect result.exit_code == 0 and result.stderr.starts_with("pair ")
   } else {
@@ -42,7 +42,7 @@ test "there's no verdict unless a base was searched" with scenarios {
 }
 
 test "a header that's lost in a comment is refused, after earlier templates' rows" with scenarios {
-  expect run(m13, ">first\n{m13_product}\n>a\ntt{m13_product}tt\n; end>b\n\ntt{m13_product}tt\n")
+  expect run_on(m13, ">first\n{m13_product}\n>a\ntt{m13_product}tt\n; end>b\n\ntt{m13_product}tt\n")
     == CommandResult {
       exit_code: 1,
       stdout: header + "first\t0\t40\t40\tpair\tm13\tm13.F\tm13.R\n",
@@ -52,7 +52,7 @@ test "a header that's lost in a comment is refused, after earlier templates' row
 }
 
 test "a comment may have a '>' unless it's between two bases of one template" with scenarios {
-  result = run(
+  result = run_on(
     m13,
     "; all written 5'->3'\n>a\n; has 12A>G\nttGTAAAACGACGGCCAGT\n; the cloning site\n"
       + "gaattcGTCATAGCTGTTTCCTGtt\n; b has 30C>T\n>b\n{m13_product}\n; a -> b",
@@ -74,8 +74,8 @@ test "joining two files never makes a product across the join" with scenarios {
   first.add(each("", "\r", "\n"))
   second = each("", "\u{feff}", "; start\n") + ">b\n" + each("", "\n; one\n") + m13_product
 
-  apart = places(run(m13, first).stdout) + places(run(m13, second).stdout)
-  joined = run(m13, first + second)
+  apart = places(run_on(m13, first).stdout) + places(run_on(m13, second).stdout)
+  joined = run_on(m13, first + second)
   rows = places(joined.stdout)
   if joined.exit_code == 0 {
     expect rows == apart

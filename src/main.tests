@@ -1,161 +1,121 @@
-// These tests run the real main on a simulated machine.
+// These tests run the whole command, for its products, verdicts, options and exit codes.
 import server/scenarios { CommandResult, run_command, start_command }
-
-fn with_primers(primers: Str, scene: fn()) {
-  files: List<(Str, [u8])> = [("primers", primers), ("t.fa", ">t\nccAACGccccTCTGcc\n")]
-  scenarios.run(main, autostart: false, files: files, scene)
-}
-
-// Returns the product rows for the FASTA text, with spaces for tabs.
-fn rows(templates: Str, options: Str = "") -> List<Text> {
-  result = run_command("primers - {options}", input: templates)
-  expect result.exit_code == 0
-  lines = result.stdout.lines()
-  expect lines[0] == "template\tstart\tend\tlength\tkind\tpair\tleft\tright"
-  lines[1..].map(line => line.replace("\t", " "))
-}
+import ./command { m13, predict, refusal_of, run_on, with_files }
 
 test "a pair makes a product on either strand, across line breaks" with scenarios {
-  with_primers("p AACG CAGA", () => {
-    expect rows(">top\nccAA\r\nCGccccTCTGcc\n>bottom\nggcagaggggcgttgg")
-      == ["top 2 14 12 pair p p.F p.R", "bottom 2 14 12 pair p p.R p.F"]
+  expect predict("p AACG CAGA", ">top\nccAA\r\nCGccccTCTGcc\n>bottom\nggcagaggggcgttgg").rows
+    == ["top 2 14 12 pair p p.F p.R", "bottom 2 14 12 pair p p.R p.F"]
+  with_files("p AACG CAGA", ">t\nccAACGccccTCTGcc\n", () => {
     expect run_command("primers t.fa").stdout.ends_with("t\t2\t14\t12\tpair\tp\tp.F\tp.R\n")
   })
 }
 
 test "sites that face away or are on different sequences make nothing" with scenarios {
-  with_primers("p AACG CAGA", () => {
-    expect rows(">away\nTCTGccccAACG").is_empty()
-    expect rows(">one\nAACGcc\n>two\nccccccTCTG").is_empty()
-  })
+  primers = "p AACG CAGA"
+  expect predict(primers, ">away\nTCTGccccAACG").rows.is_empty()
+  expect predict(primers, ">one\nAACGcc\n>two\nccccccTCTG").rows.is_empty()
 }
 
 test "the options set the size window" with scenarios {
-  with_primers("p AACG CAGA", () => {
-    template = ">t\nAACGTCTGTCTGTCTG"
-    expect rows(template).size == 3
-    expect rows(template, "--min-size 12 --max-size 12") == ["t 0 12 12 pair p p.F p.R"]
-    expect rows(">t\nAACG{"c".repeat(4992)}TCTG").size == 1
-    expect rows(">t\nAACG{"c".repeat(4993)}TCTG").is_empty()
-  })
+  primers = "p AACG CAGA"
+  template = ">t\nAACGTCTGTCTGTCTG"
+  expect predict(primers, template).rows.size == 3
+  expect predict(primers, template, "--min-size 12 --max-size 12").rows
+    == ["t 0 12 12 pair p p.F p.R"]
+  expect predict(primers, ">t\nAACG{"c".repeat(4992)}TCTG").rows.size == 1
+  expect predict(primers, ">t\nAACG{"c".repeat(4993)}TCTG").rows.is_empty()
 }
 
 test "every product of one forward site is printed, up to a full window of them" with scenarios {
-  with_primers("p AACG AAAA", () => {
-    expect rows(">t\nAACG{"T".repeat(5000)}")
-      == List.filled_by(4993, index => "t 0 {8 + index} {8 + index} pair p p.F p.R")
-  })
+  expect predict("p AACG AAAA", ">t\nAACG{"T".repeat(5000)}").rows
+    == List.filled_by(4993, index => "t 0 {8 + index} {8 + index} pair p p.F p.R")
 }
 
 test "self and cross products are marked" with scenarios {
-  with_primers("p AACG CAGA\nq ATTA TATC", () => {
-    expect rows(">t\nAACGccCGTTccGATA") == ["t 0 10 10 self p p.F p.F", "t 0 16 16 cross - p.F q.R"]
-  })
+  expect predict("p AACG CAGA\nq ATTA TATC", ">t\nAACGccCGTTccGATA").rows
+    == ["t 0 10 10 self p p.F p.F", "t 0 16 16 cross - p.F q.R"]
 }
 
 test "a primer that two pairs share makes each product once" with scenarios {
-  with_primers("p AACG CAGA\nq AACG TATC", () => {
-    expect rows(">t\nAACGccCGTTccGATA")
-      == ["t 0 10 10 self p,q p.F p.F", "t 0 16 16 pair q p.F q.R"]
-  })
+  expect predict("p AACG CAGA\nq AACG TATC", ">t\nAACGccCGTTccGATA").rows
+    == ["t 0 10 10 self p,q p.F p.F", "t 0 16 16 pair q p.F q.R"]
 }
 
 test "tied rows put the shorter left site first, then the longer right one, then the later primer"
     with scenarios {
-  with_primers("p AAC GGA\nq AAY GG\nr AA GGR", () => {
-    expect rows(">t\nAACTCC").map(row => row.words().list().last_items(2).join(" ")) == [
+  expect predict("p AAC GGA\nq AAY GG\nr AA GGR", ">t\nAACTCC").rows
+      .map(row => row.words().list().last_items(2).join(" "))
+    == [
       "r.F r.R", "r.F p.R", "r.F q.R", "q.F r.R", "q.F p.R", "q.F q.R", "p.F r.R", "p.F p.R",
       "p.F q.R",
     ]
-  })
-}
-
-// Returns the rows of the pair table, with one space between cells.
-fn verdicts_on(templates: Str) -> List<Text> {
-  result = run_command("primers -", input: templates)
-  expect result.exit_code == 0
-  result.stderr.lines()[1..].map(line => line.words().list().join(" "))
 }
 
 test "a pair is flagged for no product or several, over the whole file" with scenarios {
-  with_primers("p AACG CAGA", () => {
-    expect verdicts_on(">t\nAACG") == ["p 0 0 0 no-product"]
-    expect verdicts_on(">t\nAACGTCTG\n>u\nCCCC") == ["p 1 0 0 ok"]
-    expect verdicts_on(">t\nAACGTCTG\n>u\nAACGTCTG") == ["p 2 0 0 multiple-products"]
-  })
+  primers = "p AACG CAGA"
+  expect predict(primers, ">t\nAACG").verdicts == ["p 0 0 0 no-product"]
+  expect predict(primers, ">t\nAACGTCTG\n>u\nCCCC").verdicts == ["p 1 0 0 ok"]
+  expect predict(primers, ">t\nAACGTCTG\n>u\nAACGTCTG").verdicts == ["p 2 0 0 multiple-products"]
 }
 
 test "an unintended product is never ok, even if it's the only one" with scenarios {
-  with_primers("p AACG CAGA\nq ATTA TATC", () => {
-    expect verdicts_on(">t\nAACGccCGTT") == ["p 1 1 0 self-priming", "q 0 0 0 no-product"]
-    expect verdicts_on(">t\nAACGccTCTGccGATA")
-      == ["p 1 0 1 cross-priming", "q 0 0 1 no-product,cross-priming"]
-  })
+  primers = "p AACG CAGA\nq ATTA TATC"
+  expect predict(primers, ">t\nAACGccCGTT").verdicts
+    == ["p 1 1 0 self-priming", "q 0 0 0 no-product"]
+  expect predict(primers, ">t\nAACGccTCTGccGATA").verdicts
+    == ["p 1 0 1 cross-priming", "q 0 0 1 no-product,cross-priming"]
 }
 
 test "pairs that share a primer aren't flagged for each other's products" with scenarios {
-  with_primers("p AACG CAGA\nq AACG TATC", () => {
-    expect verdicts_on(">t\nAACGccTCTGccGATA") == ["p 1 0 0 ok", "q 1 0 0 ok"]
-  })
+  expect predict("p AACG CAGA\nq AACG TATC", ">t\nAACGccTCTGccGATA").verdicts
+    == ["p 1 0 0 ok", "q 1 0 0 ok"]
 }
 
 test "no verdict is given on a file that can't be read to its end" with scenarios {
-  with_primers("p AACG CAGA", () => {
-    result = run_command("primers -", input: ">t\nAACGTCTG\n>u\nAC?")
-    expect result.exit_code == 1
-    expect result.stderr == "amplicons: standard input: line 4: '?' isn't a nucleotide code\n"
-  })
+  result = run_on("p AACG CAGA", ">t\nAACGTCTG\n>u\nAC?")
+  expect result.exit_code == 1
+  expect result.stderr == "amplicons: standard input: line 4: '?' isn't a nucleotide code\n"
 }
 
 test "a mistake in a header or a sequence keeps the rows of the templates above it" with scenarios {
   mistake = each(">\nA", ">u\rA\rA", ">u\u{1b}", ">u\nAACGTCTG?")
-  with_primers("p AACG CAGA", () => {
-    result = run_command("primers -", input: ">t\nAACGTCTG\n{mistake}")
-    expect result.exit_code == 1
-    expect result.stdout.lines()[1..] == ["t\t0\t8\t8\tpair\tp\tp.F\tp.R"]
-  })
-}
-
-fn refusal(arguments: Str, input: Str = "") -> (Int, Text) {
-  result = run_command(arguments, input: input)
-  (result.exit_code, result.stderr.lines()[0])
+  result = run_on("p AACG CAGA", ">t\nAACGTCTG\n{mistake}")
+  expect result.exit_code == 1
+  expect result.stdout.lines()[1..] == ["t\t0\t8\t8\tpair\tp\tp.F\tp.R"]
 }
 
 test "each mistake has a message and an exit code" with scenarios {
-  with_primers("p AACG CNGA", () => {
-    expect refusal("primers t.fa --max-expansions 3")
+  with_files("p AACG CNGA", ">t\nccAACGccccTCTGcc\n", () => {
+    expect refusal_of(run_command("primers t.fa --max-expansions 3"))
       == (
         1,
         "amplicons: primers: line 1: p.R stands for more than 3 sequences (see --max-expansions)",
       )
-    expect refusal("primers primers")
+    expect refusal_of(run_command("primers primers"))
       == (1, "amplicons: primers: line 1: expected a FASTA header, which starts with '>'")
-    expect refusal("primers -") == (1, "amplicons: standard input: there are no sequences")
-    expect refusal("x t.fa") == (2, "amplicons: \"x\": no such file or folder")
-    expect refusal("primers x") == (2, "amplicons: \"x\": no such file or folder")
-    expect refusal("primers t.fa --min-size 9 --max-size 8")
+    expect refusal_of(run_command("primers -"))
+      == (1, "amplicons: standard input: there are no sequences")
+    expect refusal_of(run_command("x t.fa")) == (2, "amplicons: \"x\": no such file or folder")
+    expect refusal_of(run_command("primers x")) == (2, "amplicons: \"x\": no such file or folder")
+    expect refusal_of(run_command("primers t.fa --min-size 9 --max-size 8"))
       == (2, "amplicons: --min-size is above --max-size (see --help)")
-    expect refusal("primers t.fa --max-size -1").0 == 2
-    expect refusal("primers t.fa --max-expansions 0").0 == 2
-    expect refusal("primers t.fa --full-names=yes").0 == 2
+    expect refusal_of(run_command("primers t.fa --max-size -1")).0 == 2
+    expect refusal_of(run_command("primers t.fa --max-expansions 0")).0 == 2
+    expect refusal_of(run_command("primers t.fa --full-names=yes")).0 == 2
   })
 }
 
 test "a comment that ends with CR alone doesn't hide the templates after it" with scenarios {
-  with_primers("p AACG CAGA", () => {
-    expect refusal("primers -", input: ">t\nAACGTCTG\n; second file\r>u\rAACGTCTG\r")
-      == (
-        1,
-        "amplicons: standard input: line 3: lines have to end with LF or CR LF, not with CR alone",
-      )
-  })
+  expect refusal_of(run_on("p AACG CAGA", ">t\nAACGTCTG\n; second file\r>u\rAACGTCTG\r"))
+    == (
+      1,
+      "amplicons: standard input: line 3: lines have to end with LF or CR LF, not with CR alone",
+    )
 }
 
 test "a comment that ends with CR alone doesn't hide the pairs after it" with scenarios {
-  with_primers("p AACG CAGA\n# second file\rq ATTA TATC\r", () => {
-    expect refusal("primers t.fa")
-      == (1, "amplicons: primers: line 2: lines have to end with LF or CR LF, not with CR alone")
-  })
+  expect refusal_of(run_on("p AACG CAGA\n# second file\rq ATTA TATC\r", ">t\nAACGTCTG"))
+    == (1, "amplicons: primers: line 2: lines have to end with LF or CR LF, not with CR alone")
 }
 
 const m13_template = ">clone1\nCCGTAAAACGACGGCCAGTTTTTGTCATAGCTGTTTCCTG\n"
@@ -169,11 +129,9 @@ test "a row with a missing primer is refused" with scenarios {
     "m13,GTAAAACGACGGCCAGT,,NA",
   )
   above = each("", "t7,TAATACGACTCACTATAGGG,GCTAGTTATTGCTCAGCGG\n")
-  with_primers("{above}{row}\n", () => {
-    result = run_command("primers -", input: m13_template)
-    expect result.exit_code == 1 and result.stdout == ""
-    expect result.stderr.starts_with("amplicons: primers: line {above.lines().size + 1}: ")
-  })
+  result = run_on("{above}{row}\n", m13_template)
+  expect result.exit_code == 1 and result.stdout == ""
+  expect result.stderr.starts_with("amplicons: primers: line {above.lines().size + 1}: ")
 }
 
 test "each line has its own separator, and empty cells may follow a pair" with scenarios {
@@ -183,13 +141,11 @@ test "each line has its own separator, and empty cells may follow a pair" with s
   templates = m13_template
     + ">clone2\nTAATACGACTCACTATAGGGACACCGCTGAGCAATAACTAGCG\n"
     + ">clone3\nGATTTAGGTGACACTATAGCCTCCCTTTAGTGAGGGTTAAT\n"
-  with_primers(primers, () => {
-    expect rows(templates) == [
-      "clone1 2 40 38 pair m13 m13.F m13.R",
-      "clone2 0 42 42 pair t7 t7.F t7.R",
-      "clone3 1 41 40 pair sp6 sp6.F sp6.R",
-    ]
-  })
+  expect predict(primers, templates).rows == [
+    "clone1 2 40 38 pair m13 m13.F m13.R",
+    "clone2 0 42 42 pair t7 t7.F t7.R",
+    "clone3 1 41 40 pair sp6 sp6.F sp6.R",
+  ]
 }
 
 test "files that each begin with a byte-order mark can be joined" with scenarios {
@@ -197,20 +153,17 @@ test "files that each begin with a byte-order mark can be joined" with scenarios
     + "\u{feff}# more primers\r\nt7,TAATACGACTCACTATAGGG,GCTAGTTATTGCTCAGCGG\r\n"
   templates = "\u{feff}>a\r\nGTAAAACGACGGCCAGTTTGTCATAGCTGTTTCCTG\r\n"
     + "\u{feff}>b\r\nTAATACGACTCACTATAGGGACACCGCTGAGCAATAACTAGCG\r\n"
-  with_primers(primers, () => {
-    expect rows(templates) == ["a 0 36 36 pair m13 m13.F m13.R", "b 0 42 42 pair t7 t7.F t7.R"]
-  })
+  expect predict(primers, templates).rows
+    == ["a 0 36 36 pair m13 m13.F m13.R", "b 0 42 42 pair t7 t7.F t7.R"]
 }
 
 test "a byte-order mark doesn't hide that two pairs have the same name" with scenarios {
   primers = "\u{feff}m13,GTAAAACGACGGCCAGT,CAGGAAACAGCTATGAC\n"
     + "\u{feff}m13,TAATACGACTCACTATAGGG,GCTAGTTATTGCTCAGCGG\n"
-  with_primers(primers, () => {
-    expect run_command("primers -", input: m13_template) == CommandResult {
-      exit_code: 1,
-      stderr: "amplicons: primers: line 2: there's already a pair named m13\n",
-    }
-  })
+  expect run_on(primers, m13_template) == CommandResult {
+    exit_code: 1,
+    stderr: "amplicons: primers: line 2: there's already a pair named m13\n",
+  }
 }
 
 test "--full-names tells apart templates whose headers share a first word" with scenarios {
@@ -218,70 +171,62 @@ test "--full-names tells apart templates whose headers share a first word" with 
     + "> clone\t 3  (miniprep) \nGTAAAACGACGGCCAGTTTGTCATAGCTGTTTCCTG\n"
   (option, first, third) =
     each(("--full-names", "clone 1", "clone 3 (miniprep)"), ("", "clone", "clone"))
-  with_primers("m13 GTAAAACGACGGCCAGT CAGGAAACAGCTATGAC\n", () => {
-    result = run_command("{option} primers -", input: templates)
-    expect result.exit_code == 0 and result.stderr.contains("multiple-products")
-    expect result.stdout.lines()[1..] == [
-      "{first}\t2\t40\t38\tpair\tm13\tm13.F\tm13.R",
-      "{third}\t0\t36\t36\tpair\tm13\tm13.F\tm13.R",
-    ]
-  })
+  result = run_on(m13, templates, option)
+  expect result.exit_code == 0 and result.stderr.contains("multiple-products")
+  expect result.stdout.lines()[1..] == [
+    "{first}\t2\t40\t38\tpair\tm13\tm13.F\tm13.R",
+    "{third}\t0\t36\t36\tpair\tm13\tm13.F\tm13.R",
+  ]
 }
 
 fn after_first_column(output: Str) -> List<Str?> { output.lines().map(line => line.cut('\t').1) }
 
 test "whatever byte a header has, --full-names changes only the template column" with scenarios {
-  with_primers("p AACG CAGA", () => {
-    for byte in 0..256 {
-      input = concat([">t one\nAACGTCTG\n>u\tA", [u8(byte)], "C\nAACGcTCTG\n"])
-      short = run_command("primers -", input: input)
-      full = run_command("primers - --full-names", input: input)
-      expect full.exit_code == if byte is '\t' | '\n' | ' '..='~' { 0 } else { 1 }
-      expect full.stdout.lines().all(line => line.split('\t').count() == 8)
-      if full.exit_code == 0 {
-        expect short.exit_code == 0 and full.stderr == short.stderr
-        expect after_first_column(full.stdout) == after_first_column(short.stdout)
-      } else {
-        expect full.stderr.starts_with("amplicons: standard input: line 3: ")
-        expect full.stdout.lines()[1..] == ["t one\t0\t8\t8\tpair\tp\tp.F\tp.R"]
-      }
+  primers = "p AACG CAGA"
+  for byte in 0..256 {
+    input = concat([">t one\nAACGTCTG\n>u\tA", [u8(byte)], "C\nAACGcTCTG\n"])
+    short = run_on(primers, input)
+    full = run_on(primers, input, "--full-names")
+    expect full.exit_code == if byte is '\t' | '\n' | ' '..='~' { 0 } else { 1 }
+    expect full.stdout.lines().all(line => line.split('\t').count() == 8)
+    if full.exit_code == 0 {
+      expect short.exit_code == 0 and full.stderr == short.stderr
+      expect after_first_column(full.stdout) == after_first_column(short.stdout)
+    } else {
+      expect full.stderr.starts_with("amplicons: standard input: line 3: ")
+      expect full.stdout.lines()[1..] == ["t one\t0\t8\t8\tpair\tp\tp.F\tp.R"]
     }
-  })
+  }
 }
 
 test "by default, a primer may stand for 4,096 sequences" with scenarios {
-  with_primers("p NNNNNN CAGA", () => expect rows(">t\nAACGTTTCTG").size == 1)
+  expect predict("p NNNNNN CAGA", ">t\nAACGTTTCTG").rows.size == 1
 }
 
 test "a primer of 4,374 sequences is over the default limit" with scenarios {
-  with_primers("p AACG BBBBBBBR", () => {
-    expect refusal("primers t.fa")
-      == (
-        1,
-        "amplicons: primers: line 1: p.R stands for more than 4,096 sequences (see --max-expansions)",
-      )
-  })
+  expect refusal_of(run_on("p AACG BBBBBBBR", ">t\nAACGTAAAAAAA"))
+    == (
+      1,
+      "amplicons: primers: line 1: p.R stands for more than 4,096 sequences (see --max-expansions)",
+    )
 }
 
 test "the limit can be raised above its default" with scenarios {
-  with_primers("p AACG BBBBBBBR", () => {
-    expect rows(">t\nAACGTAAAAAAA", "--max-expansions 4374") == ["t 0 12 12 pair p p.F p.R"]
-  })
+  expect predict("p AACG BBBBBBBR", ">t\nAACGTAAAAAAA", "--max-expansions 4374").rows
+    == ["t 0 12 12 pair p p.F p.R"]
 }
 
 test "by default, no product is too short" with scenarios {
-  with_primers("p A G", () => expect rows(">t\nAC") == ["t 0 2 2 pair p p.F p.R"])
+  expect predict("p A G", ">t\nAC").rows == ["t 0 2 2 pair p p.F p.R"]
 }
 
 test "a primer file has to be text" with scenarios {
-  with_primers("", () => {
-    scenarios.write_file("primers", concat(["p AACG CAGA\n#", [u8(0xff)]]))
-    expect refusal("primers t.fa") == (1, "amplicons: primers: the file isn't UTF-8 text")
-  })
+  expect refusal_of(run_on(concat(["p AACG CAGA\n#", [u8(0xff)]]), ">t\nAACGTCTG"))
+    == (1, "amplicons: primers: the file isn't UTF-8 text")
 }
 
 test "a reader that goes away ends the tool with 141" with scenarios {
-  with_primers("p AACG CAGA", () => {
+  with_files("p AACG CAGA", ">t\nccAACGccccTCTGcc\n", () => {
     process = start_command("primers t.fa")
     process.close_output()
     expect process.wait_for_exit(1m) == 141
@@ -300,16 +245,14 @@ test "damaged input gives whole rows or a message" (in_primers: Bool, position: 
     with scenarios {
   primers = "# set\np,AACG,CNGA\r\n"
   templates = ">t one\nccAACG\r\n;c\nuCTGcc\n>u\nA"
-  with_primers(primers, () => {
-    if in_primers {
-      scenarios.write_file("primers", damaged(primers, position, new_byte))
-    }
+  result = if in_primers {
+    run_on(damaged(primers, position, new_byte), templates)
+  } else {
+    run_on(primers, damaged(templates, position, new_byte))
+  }
 
-    input = if in_primers { copy templates.bytes } else { damaged(templates, position, new_byte) }
-    result = run_command("primers -", input: input)
-    expect result.exit_code == if result.stderr.starts_with("amplicons: ") { 1 } else { 0 }
-    expect result.stdout.lines().all(line => line.split('\t').count() == 8)
-  })
+  expect result.exit_code == if result.stderr.starts_with("amplicons: ") { 1 } else { 0 }
+  expect result.stdout.lines().all(line => line.split('\t').count() == 8)
 }
 
 table LineEnd | bytes: Str {
@@ -341,18 +284,15 @@ test "line endings never change the answer, though odd ones may be refused" (
   templates = ";one\n>t\nccAACG\n;two\nTCTG\n\nGATA\n;three\n>u four\nAACG\n>v\nCCAATCTG\n"
   text = if in_primers { primers } else { templates }
   changed = with_line_ends(text, Int(position) % text.lines().size, ends)
-  with_primers(primers, () => {
-    expected = run_command("primers -", input: templates)
-    expect expected.exit_code == 0
+  expected = run_on(primers, templates)
+  expect expected.exit_code == 0
 
-    if in_primers { scenarios.write_file("primers", changed) }
-    result = run_command("primers -", input: if in_primers { templates } else { changed })
-    if result.exit_code == 1 {
-      expect ends.any(end => end is not :lf | :cr_lf)
-    } else {
-      expect result == expected
-    }
-  })
+  result = if in_primers { run_on(changed, templates) } else { run_on(primers, changed) }
+  if result.exit_code == 1 {
+    expect ends.any(end => end is not :lf | :cr_lf)
+  } else {
+    expect result == expected
+  }
 }
 
 // Joining a file that's empty but for its mark leaves two marks in a row.
@@ -381,8 +321,7 @@ test "byte-order marks at the starts of lines never change the answer, or the me
   valid = if in_primers { primers } else { templates }
   text = if damage is some((at, byte)) { damaged(valid, at, byte) } else { copy valid.bytes }
   marked = with_marks(text, Int(first) % text.split('\n').count(), counts)
-  with_primers(primers, () => {
-    scenarios.write_file("t.fa", templates)
+  with_files(primers, templates, () => {
     results = [text, marked].map(contents => {
       scenarios.write_file(if in_primers { "primers" } else { "t.fa" }, contents)
       run_command("primers t.fa")

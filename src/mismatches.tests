@@ -1,6 +1,6 @@
 // These tests run the real main with --mismatches.
 import server/scenarios
-import ./command { header, m13, predict, run, t7 }
+import ./command { header, m13, predict, run_on, t7 }
 
 const v4 = "v4 GTGYCAGCMGCCGCGGTAA GGACTACNVGGGTWTCTAAT\n"
 
@@ -82,15 +82,15 @@ test "a pair's exact products include its self products, and not its cross produ
 }
 
 test "a pair with one exact product is ok, in a table whose numbers line up" with scenarios {
-  expect run("p AACGG CAGAC", ">t\nAACGGGTCTG", "--mismatches 1").stderr.lines()
+  expect run_on("p AACGG CAGAC", ">t\nAACGGGTCTG", "--mismatches 1").stderr.lines()
     == ["pair  products  exact  self  cross  flags", "p            1      1     0      0  ok"]
 }
 
 test "with no mismatches allowed, the output is as it is without the options" with scenarios {
   templates = ">clone1\nCCGGAAAACGACGGCCAGTTTTTTGTCATAGCTGTTTCCTGGG\n"
     + ">clone2\nCCGTAAAACGACGGCCAGTTTTTTGTCATAGCTGTTTCCTGGG\n"
-  result = run(m13, templates, "--mismatches 0 --exact-end 0")
-  expect result == run(m13, templates)
+  result = run_on(m13, templates, "--mismatches 0 --exact-end 0")
+  expect result == run_on(m13, templates)
   expect result.exit_code == 0
   expect result.stdout == "{header}clone2\t2\t41\t39\tpair\tm13\tm13.F\tm13.R\n"
   expect result.stderr == "pair  products  self  cross  flags\nm13          1     0      0  ok\n"
@@ -110,7 +110,7 @@ test "any other value is a wrong option" with scenarios {
     ("--exact-end", "-1"),
     ("--exact-end", "all"),
   )
-  result = run(m13, ">t\nACGT", "{option} {value}")
+  result = run_on(m13, ">t\nACGT", "{option} {value}")
   expect result.exit_code == 2 and result.stdout == "" and result.stderr.contains(option)
 }
 
