@@ -1,7 +1,24 @@
-// These tests run the real main on primers that stand for very many sequences.
+// These tests run the whole command on ambiguous primers, and try --max-expansions.
 import random
 import server/scenarios { CommandResult }
-import ./command { m13_product, predict, run_on }
+import ./command { m13_product, predict, refusal_of, run_on }
+
+test "by default, a primer may stand for 4,096 sequences" with scenarios {
+  expect predict("p NNNNNN CAGA", ">t\nAACGTTTCTG").rows.size == 1
+}
+
+test "a primer of 4,374 sequences is over the default limit" with scenarios {
+  expect refusal_of(run_on("p AACG BBBBBBBR", ">t\nAACGTAAAAAAA"))
+    == (
+      1,
+      "amplicons: primers: line 1: p.R stands for more than 4,096 sequences (see --max-expansions)",
+    )
+}
+
+test "the limit can be raised above its default" with scenarios {
+  expect predict("p AACG BBBBBBBR", ">t\nAACGTAAAAAAA", "--max-expansions 4374").rows
+    == ["t 0 12 12 pair p p.F p.R"]
+}
 
 const adapter = "TCGTCGGCAGCGTCAGATGTGTATAAGAGACAG"
 const tagged = "u {adapter}NNNNNNNNNNNGTAAAACGACGGCCAGT CAGGAAACAGCTATGAC\n"

@@ -1,4 +1,4 @@
-// These tests run the real main with --circular.
+// These tests run the whole command with --circular.
 import server/scenarios
 import ./command { Outcome, predict }
 

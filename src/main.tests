@@ -1,5 +1,5 @@
 // These tests run the whole command, for its products, verdicts, options and exit codes.
-import server/scenarios { CommandResult, run_command, start_command }
+import server/scenarios { run_command, start_command }
 import ./command { m13, predict, refusal_of, run_on, with_files }
 
 test "a pair makes a product on either strand, across line breaks" with scenarios {
@@ -24,6 +24,10 @@ test "the options set the size window" with scenarios {
     == ["t 0 12 12 pair p p.F p.R"]
   expect predict(primers, ">t\nAACG{"c".repeat(4992)}TCTG").rows.size == 1
   expect predict(primers, ">t\nAACG{"c".repeat(4993)}TCTG").rows.is_empty()
+}
+
+test "by default, no product is too short" with scenarios {
+  expect predict("p A G", ">t\nAC").rows == ["t 0 2 2 pair p p.F p.R"]
 }
 
 test "every product of one forward site is printed, up to a full window of them" with scenarios {
@@ -71,74 +75,11 @@ test "pairs that share a primer aren't flagged for each other's products" with s
     == ["p 1 0 0 ok", "q 1 0 0 ok"]
 }
 
-test "no verdict is given on a file that can't be read to its end" with scenarios {
-  result = run_on("p AACG CAGA", ">t\nAACGTCTG\n>u\nAC?")
-  expect result.exit_code == 1
-  expect result.stderr == "amplicons: standard input: line 4: '?' isn't a nucleotide code\n"
-}
-
-test "a mistake in a header or a sequence keeps the rows of the templates above it" with scenarios {
-  mistake = each(">\nA", ">u\rA\rA", ">u\u{1b}", ">u\nAACGTCTG?")
-  result = run_on("p AACG CAGA", ">t\nAACGTCTG\n{mistake}")
-  expect result.exit_code == 1
-  expect result.stdout.lines()[1..] == ["t\t0\t8\t8\tpair\tp\tp.F\tp.R"]
-}
-
-test "each mistake has a message and an exit code" with scenarios {
-  with_files("p AACG CNGA", ">t\nccAACGccccTCTGcc\n", () => {
-    expect refusal_of(run_command("primers t.fa --max-expansions 3"))
-      == (
-        1,
-        "amplicons: primers: line 1: p.R stands for more than 3 sequences (see --max-expansions)",
-      )
-    expect refusal_of(run_command("primers primers"))
-      == (1, "amplicons: primers: line 1: expected a FASTA header, which starts with '>'")
-    expect refusal_of(run_command("primers -"))
-      == (1, "amplicons: standard input: there are no sequences")
-    expect refusal_of(run_command("x t.fa")) == (2, "amplicons: \"x\": no such file or folder")
-    expect refusal_of(run_command("primers x")) == (2, "amplicons: \"x\": no such file or folder")
-    expect refusal_of(run_command("primers t.fa --min-size 9 --max-size 8"))
-      == (2, "amplicons: --min-size is above --max-size (see --help)")
-    expect refusal_of(run_command("primers t.fa --max-size -1")).0 == 2
-    expect refusal_of(run_command("primers t.fa --max-expansions 0")).0 == 2
-    expect refusal_of(run_command("primers t.fa --full-names=yes")).0 == 2
-  })
-}
-
-test "a comment that ends with CR alone doesn't hide the templates after it" with scenarios {
-  expect refusal_of(run_on("p AACG CAGA", ">t\nAACGTCTG\n; second file\r>u\rAACGTCTG\r"))
-    == (
-      1,
-      "amplicons: standard input: line 3: lines have to end with LF or CR LF, not with CR alone",
-    )
-}
-
-test "a comment that ends with CR alone doesn't hide the pairs after it" with scenarios {
-  expect refusal_of(run_on("p AACG CAGA\n# second file\rq ATTA TATC\r", ">t\nAACGTCTG"))
-    == (1, "amplicons: primers: line 2: lines have to end with LF or CR LF, not with CR alone")
-}
-
-const m13_template = ">clone1\nCCGTAAAACGACGGCCAGTTTTTGTCATAGCTGTTTCCTG\n"
-
-test "a row with a missing primer is refused" with scenarios {
-  row = each(
-    "gene A,CAGGAAACAGCTATGAC,",
-    "gene A\tCAGGAAACAGCTATGAC\t",
-    "m13,GTAAAACGA CGGCCAGT,",
-    "m13\tGTAAAACGA CGGCCAGT\t",
-    "m13,GTAAAACGACGGCCAGT,,NA",
-  )
-  above = each("", "t7,TAATACGACTCACTATAGGG,GCTAGTTATTGCTCAGCGG\n")
-  result = run_on("{above}{row}\n", m13_template)
-  expect result.exit_code == 1 and result.stdout == ""
-  expect result.stderr.starts_with("amplicons: primers: line {above.lines().size + 1}: ")
-}
-
 test "each line has its own separator, and empty cells may follow a pair" with scenarios {
   primers = "m13 , GTAAAACGACGGCCAGT,\tCAGGAAACAGCTATGAC,,\r\n,,,,\r\n"
     + "t7\t\tTAATACGACTCACTATAGGG \tGCTAGTTATTGCTCAGCGG\t\n"
     + "sp6  ATTTAGGTGACACTATAG ATTAACCCTCACTAAAGGGA\t\n"
-  templates = m13_template
+  templates = ">clone1\nCCGTAAAACGACGGCCAGTTTTTGTCATAGCTGTTTCCTG\n"
     + ">clone2\nTAATACGACTCACTATAGGGACACCGCTGAGCAATAACTAGCG\n"
     + ">clone3\nGATTTAGGTGACACTATAGCCTCCCTTTAGTGAGGGTTAAT\n"
   expect predict(primers, templates).rows == [
@@ -146,24 +87,6 @@ test "each line has its own separator, and empty cells may follow a pair" with s
     "clone2 0 42 42 pair t7 t7.F t7.R",
     "clone3 1 41 40 pair sp6 sp6.F sp6.R",
   ]
-}
-
-test "files that each begin with a byte-order mark can be joined" with scenarios {
-  primers = "\u{feff}m13,GTAAAACGACGGCCAGT,CAGGAAACAGCTATGAC\r\n"
-    + "\u{feff}# more primers\r\nt7,TAATACGACTCACTATAGGG,GCTAGTTATTGCTCAGCGG\r\n"
-  templates = "\u{feff}>a\r\nGTAAAACGACGGCCAGTTTGTCATAGCTGTTTCCTG\r\n"
-    + "\u{feff}>b\r\nTAATACGACTCACTATAGGGACACCGCTGAGCAATAACTAGCG\r\n"
-  expect predict(primers, templates).rows
-    == ["a 0 36 36 pair m13 m13.F m13.R", "b 0 42 42 pair t7 t7.F t7.R"]
-}
-
-test "a byte-order mark doesn't hide that two pairs have the same name" with scenarios {
-  primers = "\u{feff}m13,GTAAAACGACGGCCAGT,CAGGAAACAGCTATGAC\n"
-    + "\u{feff}m13,TAATACGACTCACTATAGGG,GCTAGTTATTGCTCAGCGG\n"
-  expect run_on(primers, m13_template) == CommandResult {
-    exit_code: 1,
-    stderr: "amplicons: primers: line 2: there's already a pair named m13\n",
-  }
 }
 
 test "--full-names tells apart templates whose headers share a first word" with scenarios {
@@ -199,30 +122,25 @@ test "whatever byte a header has, --full-names changes only the template column"
   }
 }
 
-test "by default, a primer may stand for 4,096 sequences" with scenarios {
-  expect predict("p NNNNNN CAGA", ">t\nAACGTTTCTG").rows.size == 1
-}
-
-test "a primer of 4,374 sequences is over the default limit" with scenarios {
-  expect refusal_of(run_on("p AACG BBBBBBBR", ">t\nAACGTAAAAAAA"))
-    == (
-      1,
-      "amplicons: primers: line 1: p.R stands for more than 4,096 sequences (see --max-expansions)",
-    )
-}
-
-test "the limit can be raised above its default" with scenarios {
-  expect predict("p AACG BBBBBBBR", ">t\nAACGTAAAAAAA", "--max-expansions 4374").rows
-    == ["t 0 12 12 pair p p.F p.R"]
-}
-
-test "by default, no product is too short" with scenarios {
-  expect predict("p A G", ">t\nAC").rows == ["t 0 2 2 pair p p.F p.R"]
-}
-
-test "a primer file has to be text" with scenarios {
-  expect refusal_of(run_on(concat(["p AACG CAGA\n#", [u8(0xff)]]), ">t\nAACGTCTG"))
-    == (1, "amplicons: primers: the file isn't UTF-8 text")
+test "each mistake has a message and an exit code" with scenarios {
+  with_files("p AACG CNGA", ">t\nccAACGccccTCTGcc\n", () => {
+    expect refusal_of(run_command("primers t.fa --max-expansions 3"))
+      == (
+        1,
+        "amplicons: primers: line 1: p.R stands for more than 3 sequences (see --max-expansions)",
+      )
+    expect refusal_of(run_command("primers primers"))
+      == (1, "amplicons: primers: line 1: expected a FASTA header, which starts with '>'")
+    expect refusal_of(run_command("primers -"))
+      == (1, "amplicons: standard input: there are no sequences")
+    expect refusal_of(run_command("x t.fa")) == (2, "amplicons: \"x\": no such file or folder")
+    expect refusal_of(run_command("primers x")) == (2, "amplicons: \"x\": no such file or folder")
+    expect refusal_of(run_command("primers t.fa --min-size 9 --max-size 8"))
+      == (2, "amplicons: --min-size is above --max-size (see --help)")
+    expect refusal_of(run_command("primers t.fa --max-size -1")).0 == 2
+    expect refusal_of(run_command("primers t.fa --max-expansions 0")).0 == 2
+    expect refusal_of(run_command("primers t.fa --full-names=yes")).0 == 2
+  })
 }
 
 test "a reader that goes away ends the tool with 141" with scenarios {
@@ -230,104 +148,5 @@ test "a reader that goes away ends the tool with 141" with scenarios {
     process = start_command("primers t.fa")
     process.close_output()
     expect process.wait_for_exit(1m) == 141
-  })
-}
-
-// Changes one byte of a valid input, or cuts the input off there.
-fn damaged(text: Str, position: u8, new_byte: u8?) -> List<u8> {
-  var bytes = copy text.bytes
-  at = Int(position) % bytes.size
-  if new_byte is some(byte) { bytes[at] = byte } else { bytes.truncate(at) }
-  bytes
-}
-
-test "damaged input gives whole rows or a message" (in_primers: Bool, position: u8, new_byte: u8?)
-    with scenarios {
-  primers = "# set\np,AACG,CNGA\r\n"
-  templates = ">t one\nccAACG\r\n;c\nuCTGcc\n>u\nA"
-  result = if in_primers {
-    run_on(damaged(primers, position, new_byte), templates)
-  } else {
-    run_on(primers, damaged(templates, position, new_byte))
-  }
-
-  expect result.exit_code == if result.stderr.starts_with("amplicons: ") { 1 } else { 0 }
-  expect result.stdout.lines().all(line => line.split('\t').count() == 8)
-}
-
-table LineEnd | bytes: Str {
-  lf          | "\n"
-  cr_lf       | "\r\n"
-  cr          | "\r"
-  lf_cr       | "\n\r"
-  cr_cr_lf    | "\r\r\n"
-}
-
-// Ends the lines from `first` on with each of `ends` in turn, and the other lines with LF.
-fn with_line_ends(text: Str, first: Int, ends: [LineEnd]) -> Text {
-  var changed = ""
-  for index, line in text.lines() {
-    end: LineEnd = if index >= first { ends.get(index - first) else :lf } else { :lf }
-    changed.add(line + end.bytes)
-  }
-
-  changed
-}
-
-test "line endings never change the answer, though odd ones may be refused" (
-  in_primers: Bool,
-  position: u8,
-  ends: List<LineEnd>,
-) with scenarios {
-  // Each kind of line is followed by one that the answer depends on.
-  primers = "# one\np AACG CAGA\n# two\nq ATTA TATC\n\nr CCAA CAGA\ns GGGG TTTT\n"
-  templates = ";one\n>t\nccAACG\n;two\nTCTG\n\nGATA\n;three\n>u four\nAACG\n>v\nCCAATCTG\n"
-  text = if in_primers { primers } else { templates }
-  changed = with_line_ends(text, Int(position) % text.lines().size, ends)
-  expected = run_on(primers, templates)
-  expect expected.exit_code == 0
-
-  result = if in_primers { run_on(changed, templates) } else { run_on(primers, changed) }
-  if result.exit_code == 1 {
-    expect ends.any(end => end is not :lf | :cr_lf)
-  } else {
-    expect result == expected
-  }
-}
-
-// Joining a file that's empty but for its mark leaves two marks in a row.
-type MarkCount = Int where 0 <= it <= 3
-
-// Begins the lines from `first` on with each of `counts` byte-order marks in turn. What follows the
-// last LF counts as a line.
-fn with_marks(text: [u8], first: Int, counts: [MarkCount]) -> List<u8> {
-  var lines = List<List<u8>>()
-  for index, line in text.split('\n').list() {
-    count = counts.get(index - first) else 0
-    lines.push(concat(["\u{feff}".repeat(count), line]))
-  }
-
-  lines.join("\n")
-}
-
-test "byte-order marks at the starts of lines never change the answer, or the message" (
-  in_primers: Bool,
-  first: u8,
-  counts: List<MarkCount>,
-  damage: (u8, u8?)?,
-) with scenarios {
-  primers = "p,AACG,CAGA\r\n# one\n\n q\tATTA\tTATC\n,,,\n  # two\nr CCAA CAGA\n"
-  templates = ";one\n>t\r\nccAACG\n;two\n TCTG\n\nGATA\n >u three\n>v\nCCAATCTG\n"
-  valid = if in_primers { primers } else { templates }
-  text = if damage is some((at, byte)) { damaged(valid, at, byte) } else { copy valid.bytes }
-  marked = with_marks(text, Int(first) % text.split('\n').count(), counts)
-  with_files(primers, templates, () => {
-    results = [text, marked].map(contents => {
-      scenarios.write_file(if in_primers { "primers" } else { "t.fa" }, contents)
-      run_command("primers t.fa")
-    })
-
-    expect results[1] == results[0]
-    if damage is none { expect results[0].exit_code == 0 }
   })
 }

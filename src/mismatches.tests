@@ -1,4 +1,4 @@
-// These tests run the real main with --mismatches.
+// These tests run the whole command with --mismatches.
 import server/scenarios
 import ./command { header, m13, predict, run_on, t7 }
 
