@@ -1,7 +1,9 @@
 // These tests run the whole command on ambiguous primers, and try --max-expansions.
 import random
 import server/scenarios { CommandResult }
+import ./cases
 import ./command { m13_product, predict, refusal_of, run_on }
+import ./model { expansion_count }
 
 test "by default, a primer may stand for 4,096 sequences" with scenarios {
   expect predict("p NNNNNN CAGA", ">t\nAACGTTTCTG").rows.size == 1
@@ -18,6 +20,23 @@ test "a primer of 4,374 sequences is over the default limit" with scenarios {
 test "the limit can be raised above its default" with scenarios {
   expect predict("p AACG BBBBBBBR", ">t\nAACGTAAAAAAA", "--max-expansions 4374").rows
     == ["t 0 12 12 pair p p.F p.R"]
+}
+
+test "a run is refused just when a primer is over the limit" (seed: u64) with scenarios {
+  var rng = random.new(seed)
+  pairs = cases.draw_short_pairs(edit rng)
+  counts = pairs.map(pair => max(expansion_count(pair.forward), expansion_count(pair.reverse)))
+  limit = max(1, counts[rng.below(counts.size)] - rng.below(2))
+  primers = cases.primer_file(edit rng, pairs)
+  mismatches = each(0, 1 + rng.below(3))
+  result = run_on(primers, ">t\nACGT", "--max-expansions {limit} --mismatches {mismatches}")
+  if counts.find_where(count => count > limit) is some(index) {
+    name = if expansion_count(pairs[index].forward) > limit { "F" } else { "R" }
+    expect result.exit_code == 1 and result.stdout == ""
+    expect result.stderr.contains("line {index + 1}: p{index}.{name} stands for more than {limit} ")
+  } else {
+    expect result.exit_code == 0
+  }
 }
 
 const adapter = "TCGTCGGCAGCGTCAGATGTGTATAAGAGACAG"

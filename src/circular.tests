@@ -1,6 +1,9 @@
 // These tests run the whole command with --circular.
-import server/scenarios
+import random
+import server/scenarios { CommandResult }
+import ./cases { Case }
 import ./command { Outcome, predict }
+import ./model { Limits }
 
 // Primers of 12 letters leave room for a product on a circle that fits on one line.
 const short_pair = "p GTAAAACGACGG CAGGAAACAGCT\n"
@@ -116,4 +119,42 @@ test "tied rows are in the order of their ends, on whichever side of the origin 
   primers = "p GGAGG TGTAATT\nq GGAGG GT"
   expect predict(primers, ">t\nTACAgGGAGGAAT", "--circular").rows
     == ["t 5 16 11 pair q p.F q.R", "t 5 17 12 pair p p.F p.R"]
+}
+
+data Row { template: Int, start: Int, end: Int, rest: Text }
+
+fn placed_rows(result: CommandResult) -> List<Row> {
+  result.stdout.lines()[1..].map(line => {
+    cells = line.split('\t').list()
+    numbers = cells[..3].map(cell => cell.trim_prefix("t").to_int() else panic("not a number"))
+    Row { template: numbers[0], start: numbers[1], end: numbers[2], rest: cells[3..].join(" ") }
+  })
+}
+
+test "--circular only adds the rows that cross an origin, and leaves the others in order" (
+  seed: u64,
+) with scenarios {
+  var rng = random.new(seed)
+  case = cases.draw_circular_case(edit rng, each(false, true))
+  circular = case.run(edit rng)
+  linear = Case { ..case, limits: Limits { ..case.limits, is_circular: false } }.run(edit rng)
+  expect placed_rows(circular).filter(row => row.end <= case.templates[row.template].size)
+    == placed_rows(linear)
+}
+
+test "cutting a circle elsewhere only moves its rows" (seed: u64) with scenarios {
+  var rng = random.new(seed)
+  case = cases.draw_circular_case(edit rng, each(false, true))
+  cuts = case.templates.map(template => cases.draw_cut(edit rng, template))
+  templates = List.filled_by(cuts.size, index => cases.recut(case.templates[index], cuts[index]))
+  before = case.run(edit rng)
+  after = Case { ..case, templates }.run(edit rng)
+  expect after.stderr == before.stderr
+
+  moved = placed_rows(before).map(row => {
+    start = (row.start - cuts[row.template]).floor_mod(templates[row.template].size)
+    Row { ..row, start, end: start + row.end - row.start }
+  })
+
+  expect placed_rows(after) == moved.sorted_by(row => (row.template, row.start))
 }

@@ -1,6 +1,9 @@
 // These tests run the whole command with --mismatches.
+import random
 import server/scenarios
+import ./cases { Case }
 import ./command { header, m13, predict, run_on, t7 }
+import ./model { Limits }
 
 const v4 = "v4 GTGYCAGCMGCCGCGGTAA GGACTACNVGGGTWTCTAAT\n"
 
@@ -120,4 +123,33 @@ test "a 5' tail counts as mismatches" with scenarios {
   expect predict(m13, templates, options).verdicts == ["m13 1 1 0 0 ok"]
   expect predict("m13 GCGGAATTCGTAAAACGACGGCCAGT CAGGAAACAGCTATGAC", templates, options).verdicts
     == ["m13 0 0 0 0 no-product"]
+}
+
+// A list of positions has one fewer comma than it has positions.
+fn has_at_most(row: [Str], mismatches: Int) -> Bool {
+  row[9..].all(positions => positions == "-" or positions.count(",") < mismatches)
+}
+
+// Unlike the model, this covers the order of rows that have the same start.
+test "allowing more mismatches only adds rows, and leaves the others in order" (seed: u64)
+    with scenarios {
+  var rng = random.new(seed)
+  fewer = rng.below(3)
+  more = fewer + 1 + rng.below(3 - fewer)
+  case = if rng.below(2) == 0 {
+    cases.draw_short_case(edit rng, more)
+  } else {
+    cases.draw_long_case(edit rng, more)
+  }
+
+  limits = Limits { ..case.limits, is_circular: each(false, true) }
+  strict = Case { ..case, limits: Limits { ..limits, mismatches: fewer } }.run(edit rng)
+  loose = Case { ..case, limits }.run(edit rng)
+
+  columns = if fewer == 0 { 8 } else { 11 }
+  kept = loose.stdout.lines()[1..]
+    .map(line => line.split('\t').list())
+    .filter(row => has_at_most(row, fewer))
+  expect kept.map(row => row[..columns].join("\t"))
+    == strict.stdout.lines()[1..].map(line => "{line}")
 }
