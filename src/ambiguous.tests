@@ -2,7 +2,7 @@
 import random
 import server/scenarios { CommandResult }
 import ./cases
-import ./command { m13_product, predict, refusal_of, run_on }
+import ./command { m13, m13_product, predict, refusal_of, run_on }
 import ./model { expansion_count }
 
 test "by default, a primer may stand for 4,096 sequences" with scenarios {
@@ -76,6 +76,18 @@ test "a tagged primer may mismatch in its tag or its adapter" with scenarios {
     "adapter 0 84 84 pair u u.F u.R 1 61 -",
   ]
   expect outcome.verdicts == ["u 3 1 0 0 multiple-products"]
+}
+
+test "a very ambiguous primer has to match whole, in a panel that also has plain ones"
+    with scenarios {
+  primers = m13 + "tag ACGTACNNNNNNTAATACGACTCACTATAGGG GCTAGTTATTGCTCAGCGG\n"
+  rest = "gattacTAATACGACTCACTATAGGGccCCGCTGAGCAATAACTAGC"
+  templates = ">both\nGTAAAACGACGGCCAGTccGTCATAGCTGTTTCCTG\n"
+    + ">tagged\nACGTAC{rest}\n>wrong_start\nTCGTAC{rest}\n>cut_off\nGTAC{rest}\n"
+  outcome = predict(primers, templates)
+  expect outcome.rows
+    == ["both 0 36 36 pair m13 m13.F m13.R", "tagged 0 53 53 pair tag tag.F tag.R"]
+  expect outcome.verdicts == ["m13 1 0 0 ok", "tag 1 0 0 ok"]
 }
 
 test "a primer that's mostly Ns gets its answer" with scenarios {

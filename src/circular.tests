@@ -2,7 +2,7 @@
 import random
 import server/scenarios { CommandResult }
 import ./cases { Case }
-import ./command { Outcome, predict }
+import ./command { Outcome, m13, predict }
 import ./model { Limits }
 
 // Primers of 12 letters leave room for a product on a circle that fits on one line.
@@ -107,6 +107,16 @@ test "primers that face away make the whole circle if they touch, and nothing if
     with scenarios {
   templates = ">touch\nccAGCTGTTTCCTGGTAAAACGACGGcc\n>overlap\nccAGCTGTTTCCTGTAAAACGACGGcc\n"
   expect predict(short_pair, templates, "--circular").rows == ["touch 14 42 28 pair p p.F p.R"]
+}
+
+test "a whole circle is counted along with a product that doesn't reach the origin" with scenarios {
+  templates = ">touch\nccGTCATAGCTGTTTCCTGGTAAAACGACGGCCAGTcc\n"
+    + ">overlap\nccGTCATAGCTGTTTCCTGTAAAACGACGGCCAGTcc\n"
+    + ">inside\nGTAAAACGACGGCCAGTccGTCATAGCTGTTTCCTGaaaa\n"
+  outcome = predict(m13, templates, "--circular")
+  expect outcome.rows
+    == ["touch 19 57 38 pair m13 m13.F m13.R", "inside 0 36 36 pair m13 m13.F m13.R"]
+  expect outcome.verdicts == ["m13 2 0 0 multiple-products"]
 }
 
 test "a circle that's too small for two sites makes nothing" with scenarios {

@@ -108,6 +108,15 @@ test "a header that's lost in a comment is refused, after earlier templates' row
     }
 }
 
+test "a wrong character on the next line is reported in place of a lost header" with scenarios {
+  product = "GTAAAACGACGGCCAGTccGTCATAGCTGTTTCCTG"
+  expect run_on(m13, ">good\n{product}\n>aligned\n{product}\n; end>b\nAC--GT\n") == CommandResult {
+    exit_code: 1,
+    stdout: header + "good\t0\t36\t36\tpair\tm13\tm13.F\tm13.R\n",
+    stderr: "amplicons: standard input: line 6: '-' isn't a nucleotide code\n",
+  }
+}
+
 test "a comment may have a '>' unless it's between two bases of one template" with scenarios {
   result = run_on(
     m13,

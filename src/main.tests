@@ -1,6 +1,6 @@
 // These tests run the whole command, for its products, verdicts, options and exit codes.
 import server/scenarios { run_command, start_command }
-import ./command { m13, predict, refusal_of, run_on, with_files }
+import ./command { Outcome, m13, m13_product, predict, refusal_of, run_on, with_files }
 
 test "a pair makes a product on either strand, across line breaks" with scenarios {
   expect predict("p AACG CAGA", ">top\nccAA\r\nCGccccTCTGcc\n>bottom\nggcagaggggcgttgg").rows
@@ -24,6 +24,18 @@ test "the options set the size window" with scenarios {
     == ["t 0 12 12 pair p p.F p.R"]
   expect predict(primers, ">t\nAACG{"c".repeat(4992)}TCTG").rows.size == 1
   expect predict(primers, ">t\nAACG{"c".repeat(4993)}TCTG").rows.is_empty()
+}
+
+test "each of a repeat's overlapping sites makes a product, if that fits the window"
+    with scenarios {
+  templates = ">repeat\nCACACACACACACACAGTCATAGCTGTTTCCTG\n"
+  outcome = predict("ca CACACACACA CAGGAAACAGCTATGAC\n", templates, "--min-size 27 --max-size 31")
+  expect outcome.rows == [
+    "repeat 2 33 31 pair ca ca.F ca.R",
+    "repeat 4 33 29 pair ca ca.F ca.R",
+    "repeat 6 33 27 pair ca ca.F ca.R",
+  ]
+  expect outcome.verdicts == ["ca 3 0 0 multiple-products"]
 }
 
 test "by default, no product is too short" with scenarios {
@@ -73,6 +85,55 @@ test "an unintended product is never ok, even if it's the only one" with scenari
 test "pairs that share a primer aren't flagged for each other's products" with scenarios {
   expect predict("p AACG CAGA\nq AACG TATC", ">t\nAACGccTCTGccGATA").verdicts
     == ["p 1 0 0 ok", "q 1 0 0 ok"]
+}
+
+test "a shared primer keeps its first name, and its self product counts for each pair that lists it"
+    with scenarios {
+  primers = m13
+    + "in gtaaaacgacggccagt GTCGACTCTAGAGGATC\n"
+    + "mix TAATACGACTCACTATAGGG CAGGAAACAGCTATGAC\n"
+  templates = ">nested\nGTAAAACGACGGCCAGTccGATCCTCTAGAGTCGACttGTCATAGCTGTTTCCTG\n"
+    + ">inverted\nGTAAAACGACGGCCAGTaaaaACTGGCCGTCGTTTTAC\n"
+    + ">t7\nTAATACGACTCACTATAGGGccGTCATAGCTGTTTCCTG\n"
+  outcome = predict(primers, templates)
+  expect outcome.rows == [
+    "nested 0 36 36 pair in m13.F in.R",
+    "nested 0 55 55 pair m13 m13.F m13.R",
+    "inverted 0 38 38 self m13,in m13.F m13.F",
+    "t7 0 39 39 pair mix mix.F m13.R",
+  ]
+  expect outcome.verdicts == [
+    "m13 2 1 0 multiple-products,self-priming",
+    "in 2 1 0 multiple-products,self-priming",
+    "mix 1 0 0 ok",
+  ]
+}
+
+test "different primers that bind the same site make separate products" with scenarios {
+  primers = "a GTAAAACGACGGCCAGT CAGGAAACAGCTATGAC\n"
+    + "b GTAAAACGACGGCCAGY CAGGAAACAGCTATG\n"
+    + "c GTAAAACGACGGCC CAGGAAACAGCTATGAY\n"
+  outcome = predict(primers, ">t\ncc{m13_product}cc\n")
+  expect outcome.rows == [
+    "t 2 42 40 pair c c.F c.R",
+    "t 2 42 40 cross - c.F a.R",
+    "t 2 42 40 cross - c.F b.R",
+    "t 2 42 40 cross - b.F c.R",
+    "t 2 42 40 cross - b.F a.R",
+    "t 2 42 40 pair b b.F b.R",
+    "t 2 42 40 cross - a.F c.R",
+    "t 2 42 40 pair a a.F a.R",
+    "t 2 42 40 cross - a.F b.R",
+  ]
+  expect outcome.verdicts
+    == ["a 1 0 4 cross-priming", "b 1 0 4 cross-priming", "c 1 0 4 cross-priming"]
+}
+
+test "U is read as T, and a template's N or X takes up a place but matches nothing" with scenarios {
+  templates = ">rna\r\nNNxx guaaaacga\r\ncggccagu\tRY\r\n\r\nGUCAUAGCUGUUUCCUG\r\n"
+    + ">masked\r\nGTAAAXCGACGGCCAGTccGTCATAGCTGTTTCCTG\r\n"
+  expect predict("m13 GUAAAACGACGGCCAGU caggaaacagctatgac\r\n", templates)
+    == Outcome { rows: ["rna 4 40 36 pair m13 m13.F m13.R"], verdicts: ["m13 1 0 0 ok"] }
 }
 
 test "each line has its own separator, and empty cells may follow a pair" with scenarios {

@@ -99,6 +99,19 @@ test "with no mismatches allowed, the output is as it is without the options" wi
   expect result.stderr == "pair  products  self  cross  flags\nm13          1     0      0  ok\n"
 }
 
+test "a primer whose letters may all mismatch binds at every place, even an N" with scenarios {
+  options = "--mismatches 1 --exact-end 0 --min-size 18"
+  outcome = predict("p A CAGGAAACAGCTATGAC\n", ">t\nNAGTCATAGCTGTTTCCTG\n", options)
+  expect outcome.rows == [
+    "t 0 18 18 self p p.F p.F 1 1 -",
+    "t 0 19 19 pair p p.F p.R 1 1 -",
+    "t 0 19 19 self p p.F p.F 2 1 1",
+    "t 1 19 18 pair p p.F p.R 0 - -",
+    "t 1 19 18 self p p.F p.F 1 - 1",
+  ]
+  expect outcome.verdicts == ["p 5 1 3 0 multiple-products,self-priming"]
+}
+
 test "an exact end of any length is accepted" with scenarios {
   options = "--mismatches 3 --exact-end {each(4, Int.max_value())}"
   expect predict("p AACG CAGA", ">t\nAACGTCTG\n>u\nCACGTCTG", options).rows
