@@ -1,5 +1,6 @@
 // Reads FASTA a line at a time, so that only one sequence is ever in memory.
 import ./invalid { Invalid, Problem }
+import ./lines
 
 // `bases` keeps the file's letter case, and has T for U.
 pub data Template { name: Text, bases: List<u8> = [] }
@@ -18,14 +19,11 @@ pub fn Parser.new(full_names: Bool) -> Parser { Parser { full_names } }
 // If this line starts a template, passes the previous one to `handle`.
 pub fn Parser.add_line<E>(edit self, line: [u8], handle: fn(Template) fails E) {
   @line_number += 1
-  text = line[invalid.text_start(line)..].trim()
+  text = line[lines.text_start(line)..].trim()
 
   // This comes first, so that a mistake in a header doesn't lose the whole template above it.
   if text.starts_with(">") and @current.take() is some(template) { handle(template) }
-  @read(text) catch problem {
-    line_number = if problem is :lost_header { @suspect_line } else { some(@line_number) }
-    fail Invalid { line_number, problem }
-  }
+  @read(text) catch Problem(problem) { fail Invalid { line_number: @line_number, problem } }
 }
 
 // Returns the last template.
@@ -47,24 +45,26 @@ fn Parser.read(edit self, line: [u8]) {
   edit template = @current else fail Problem.missing_header
   add_bases(edit template.bases, line)
   @has_bases = true
-  if @suspect_line is not none { fail Problem.lost_header }
+
+  // The mistake only shows now that more bases have come, but the line to mend is the comment's.
+  if @suspect_line is some(line_number) { fail Invalid { line_number, problem: :lost_header } }
 }
 
 // If a file ends in a comment with no line break, that takes in the header of one that's joined to
 // it. Any more bases would then be added to the wrong template.
 fn Parser.read_comment(edit self, line: [u8]) {
-  invalid.check_one_line(line)
+  lines.check_one_line(line)
   follows_bases = @current is some(template) and not template.bases.is_empty()
   if follows_bases and line.has('>') and @suspect_line is none { @suspect_line = @line_number }
 }
 
 fn name_in(header: [u8], full_names: Bool) -> Text {
-  invalid.check_one_line(header)
+  lines.check_one_line(header)
   first_word = header.words().first() else fail Problem.unnamed_sequence
-  if not full_names { return invalid.read_name(first_word) }
+  if not full_names { return lines.read_name(first_word) }
 
   // `words` would also split at a form feed, which a name can't have.
-  invalid.read_name(header.split_in(invalid.blanks).filter(word => not word.is_empty()).join(" "))
+  lines.read_name(header.split_in(lines.blanks).filter(word => not word.is_empty()).join(" "))
 }
 
 // The letters that are kept as they are. X is how some programs mask repeats.

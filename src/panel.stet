@@ -1,6 +1,7 @@
 // The primer pairs of one run, read from a file with a line of `NAME FORWARD REVERSE` for each.
 import ./dna { Code }
 import ./invalid { Invalid, Problem }
+import ./lines
 
 // One molecule in the tube. Pairs that list the same sequence share one Primer, which is named
 // after the first of them, so that a product isn't counted once for each listing.
@@ -106,7 +107,7 @@ pub fn parse(text: Str, max_expansions: Int) -> Panel {
 
   var builder = Builder { panel: Panel { max_expansions } }
   for index, line in text.lines() {
-    unmarked = line[invalid.text_start(line)..]
+    unmarked = line[lines.text_start(line)..]
     builder.add_line(unmarked) catch problem { fail Invalid { line_number: index + 1, problem } }
   }
 
@@ -114,7 +115,7 @@ pub fn parse(text: Str, max_expansions: Int) -> Panel {
   take builder.panel
 }
 
-spec fn unpadded(text: [u8]) -> [u8] { text.trim_chars(invalid.blanks) }
+spec fn unpadded(text: [u8]) -> [u8] { text.trim_chars(lines.blanks) }
 
 // Whether `field` is all that's between two of the line's separators. Between commas, it also has
 // to be in this column.
@@ -135,16 +136,16 @@ fn Builder.add_line(edit self, line: Str) {
       and is_whole_field(reverse, 2, line)
   }
 
-  invalid.check_one_line(line.trim())
+  lines.check_one_line(line.trim())
   if line.is_blank() or line.trim_start().starts_with("#") { return }
 
   fields = split_fields(line)
   filled = fields.count(field => not field.is_empty())
   if filled == 0 { return }
   if filled != 3 or fields[..3].any(field => field.is_empty()) { fail Problem.wrong_field_count }
-  if fields.any(field => field.find_in(invalid.blanks) is not none) { fail Problem.blank_in_field }
+  if fields.any(field => field.find_in(lines.blanks) is not none) { fail Problem.blank_in_field }
 
-  name = invalid.read_name(fields[0])
+  name = lines.read_name(fields[0])
   if @pair_names.has(name) { fail Problem.duplicate_pair(name) }
   @add_pair(name, fields[1], fields[2])
   @pair_names.add(name)
@@ -155,13 +156,13 @@ fn Builder.add_line(edit self, line: Str) {
 fn split_fields(line: Str) -> List<Str> {
   claim every column, field in result { is_whole_field(field, column, line) }
 
-  row = line.trim_chars(invalid.blanks)
+  row = line.trim_chars(lines.blanks)
   if row.has(',') { return split_and_trim(row, ',') }
   split_and_trim(row, if row.has('\t') { '\t' } else { ' ' }).filter(field => not field.is_empty())
 }
 
 fn split_and_trim(row: Str, separator: Ascii) -> List<Str> {
-  row.split(separator).map(field => field.trim_chars(invalid.blanks))
+  row.split(separator).map(field => field.trim_chars(lines.blanks))
 }
 
 fn Builder.add_pair(edit self, name: Str, forward_letters: [u8], reverse_letters: [u8]) {
