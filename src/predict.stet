@@ -2,6 +2,7 @@
 part proofs/predict
 
 import ./binding { Tolerance }
+import ./circle
 import ./fasta { Template }
 import ./panel { Panel }
 import ./products { Mismatches, Product, Window, makes_product }
@@ -87,7 +88,7 @@ pub fn Predictor.add<E>(edit self, template: Template, print: fn([u8]) fails E) 
   window = @window.up_to(template.bases.size) else return
   found = match @shape {
     :linear => @finder.find(template.bases)
-    :circular => @finder.find_on_circle(template.bases, window.max)
+    :circular => circle.find_sites(@finder, template.bases, window.max)
   }
 
   for done, site in found.forward {

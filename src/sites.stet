@@ -7,7 +7,6 @@ import ./dna { Code }
 import ./needles { Needle }
 import ./panel { Panel }
 import ./screen { Screen }
-import ./topology
 
 // `start` counts from 0, and `end` is just past the last base. `primer` is an index.
 pub data Site { start: Size, end: Size, primer: Int } where start < end
@@ -25,7 +24,7 @@ pub spec fn Site.is_real(
     and tolerance.admits(primer.codes, strand, template[@start..@end])
 }
 
-fn Site.moved(self, distance: Int) -> Site {
+pub fn Site.moved(self, distance: Int) -> Site {
   Site { start: @start + distance, end: @end + distance, primer: @primer }
 }
 
@@ -61,6 +60,18 @@ pub fn Sites.new(
   claim result.hits == hits
 
   Sites { forward: by_start(forward), reverse: by_end(reverse), hits }
+}
+
+pub fn Sites.with_more(take self, take forward: List<Site>, take reverse: List<Site>) -> Sites {
+  claim every site: Site {
+    result.forward.count_of(site) == Int((old @forward).has(site) or (old forward).has(site))
+      and result.reverse.count_of(site) == Int((old @reverse).has(site) or (old reverse).has(site))
+  }
+
+  var all_forward = take @forward, all_reverse = take @reverse
+  all_forward.append(forward)
+  all_reverse.append(reverse)
+  Sites(all_forward, all_reverse, @hits)
 }
 
 fn by_start(take sites: List<Site>) -> List<Site> {
@@ -324,65 +335,4 @@ pub fn Finder.find(self, bases: [u8]) -> Sites {
 
   proof every_site_is_kept(collector)
   Sites(take collector.forward, take collector.reverse, collector.hits)
-}
-
-// Returns the sites of a circle, counting on past its origin: those that start in the first lap,
-// and the second lap's reverse sites that start within `reach` of the origin. Only the few bases
-// around the origin are copied or searched again.
-pub fn Finder.find_on_circle(self, bases: [u8], reach: Size) -> Sites {
-  // Each of those sites is found once, on the right strand, and no other place is.
-  claim if @searched_well(bases, @find(bases).hits)
-      and @searched_well(
-        topology.seam(bases, @longest_primer),
-        @find(topology.seam(bases, @longest_primer)).hits,
-      ) {
-    result.are_exact_up_to(bases.size, reach, @panel, bases + bases, @tolerance)
-  }
-
-  // Even if the searcher is wrong, no site is false or kept twice.
-  claim every site: Site {
-    result.forward.count_of(site) <= 1 and result.reverse.count_of(site) <= 1
-  }
-
-  claim every site in result.forward {
-    site.start < bases.size and site.is_real(:forward, @panel, bases + bases, @tolerance)
-  }
-
-  claim every site in result.reverse { site.is_real(:reverse, @panel, bases + bases, @tolerance) }
-
-  seam = topology.seam(bases, @longest_primer)
-  around = @find(seam)
-  var sites = @find(bases)
-  spec whole = sites
-  second_lap = next_lap(sites.reverse, reach, bases.size)
-
-  var forward = take sites.forward, reverse = take sites.reverse
-  forward.append(across_origin(around.forward, seam.size / 2, bases.size))
-  reverse.append(across_origin(around.reverse, seam.size / 2, bases.size))
-  reverse.append(second_lap)
-
-  proof circle_is_covered(self, bases, seam, :forward, 0, whole.forward, around.forward, forward)
-  proof circle_is_covered(
-    self, bases, seam, :reverse, reach, whole.reverse, around.reverse, reverse,
-  )
-  Sites(forward, reverse, sites.hits)
-}
-
-// Returns those of a seam's sites that lie across its middle, at their places on the circle.
-fn across_origin(sites: [Site], middle: Size, circle_size: Size) -> List<Site> {
-  claim every site: Site {
-    result.has(site)
-      == (site.start < circle_size < site.end and site.is_among(sites, circle_size - middle))
-  }
-
-  sites.filter(site => site.start < middle < site.end).map(site => site.moved(circle_size - middle))
-}
-
-// Returns the sites that start within `reach` of the origin, at their places in the second lap.
-fn next_lap(sites: [Site], reach: Size, circle_size: Size) -> List<Site> {
-  claim every site: Site {
-    result.has(site) == (site.start < circle_size + reach and site.is_among(sites, circle_size))
-  }
-
-  sites.filter(site => site.start < reach).map(site => site.moved(circle_size))
 }

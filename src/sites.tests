@@ -1,12 +1,8 @@
 import random
 import ./binding { MismatchLimit }
+import ./helpers { describe, finder_for, panel_of }
 import ./panel
 
-fn panel_of(primers: [Str]) -> Panel {
-  panel.parse(primers.map(letters => "{letters} {letters} {letters}").join("\n"), 4096)
-}
-
-// Lists the forward sites and then the reverse ones, each as PRIMER:START-END.
 fn found(
   primers: [Str],
   bases: Str,
@@ -14,17 +10,7 @@ fn found(
   exact_end: Size = 0,
 ) -> (Text, Text) {
   tube = panel_of(primers)
-  finder =
-    Finder.compile(tube, Tolerance { mismatches, exact_end }) else panic("the primers are small")
-  sites = finder.find(bases)
-  (describe(sites.forward), describe(sites.reverse))
-}
-
-fn describe(sites: [Site]) -> Text {
-  sites
-    .sorted_by(site => (site.start, site.primer))
-    .map(site => "{site.primer}:{site.start}-{site.end}")
-    .join(" ")
+  describe(finder_for(tube, mismatches, exact_end).find(bases))
 }
 
 test "sites are found on both strands, in any case, up to the template's ends" {
@@ -71,44 +57,6 @@ test "a primer whose letters may all mismatch binds everywhere" {
   expect found(["ACG"], "NN", 3) == ("", "")
 }
 
-fn found_on_circle(
-  primers: [Str],
-  bases: Str,
-  reach: Size = 0,
-  mismatches: MismatchLimit = 0,
-) -> (Text, Text) {
-  tube = panel_of(primers)
-  finder =
-    Finder.compile(tube, Tolerance { mismatches, exact_end: 0 }) else panic("the primers are small")
-  sites = finder.find_on_circle(bases, reach)
-  (describe(sites.forward), describe(sites.reverse))
-}
-
-test "a circle's site is found once on either strand, wherever the origin is" {
-  cut = each(0..12)
-  (top, bottom) = ("AACGGTCAcccc", "TGACCGTTcccc")
-  start = (12 - cut) % 12
-  expected = "1:{start}-{start + 8}"
-  expect found_on_circle(["TTT", "AACGGTCA"], top[cut..] + top[..cut]) == (expected, "")
-  expect found_on_circle(["TTT", "AACGGTCA"], bottom[cut..] + bottom[..cut]) == ("", expected)
-}
-
-test "a site across the origin may mismatch on either side of it" {
-  expect found_on_circle(["AACGGTCA"], "GTNAccccANCG", mismatches: 2) == ("0:8-16", "")
-  expect found_on_circle(["AACGGTCA"], "GTNAccccANCG", mismatches: 1) == ("", "")
-  expect found_on_circle(["AC"], "NXG", mismatches: 2) == ("0:0-2 0:1-3 0:2-4", "0:0-2 0:1-3 0:2-4")
-}
-
-test "a circle's reverse sites come up again, as far as they're asked for" {
-  expect found_on_circle(["AAC"], "GTTAACGTTc", 6) == ("0:3-6", "0:0-3 0:6-9 0:10-13")
-  expect found_on_circle(["AAC"], "GTTAACGTTc", 99) == ("0:3-6", "0:0-3 0:6-9 0:10-13 0:16-19")
-}
-
-test "a circle may be empty, or shorter than a primer" {
-  expect found_on_circle(["AAC"], "", 99, mismatches: each(0, 3)) == ("", "")
-  expect found_on_circle(["AACGGTCA", "AAC"], "ACA", 99) == ("1:2-5", "")
-}
-
 test "each site is kept once, in an order that doesn't depend on how it was found" {
   (early, short, later_primer, long) = (
     Site { start: 0, end: 5, primer: 2 },
@@ -139,8 +87,7 @@ test "the searcher reports each occurrence of each needle once" (seed: u64) {
 
   tube = panel.parse(primers, 4096)
   template = draw(edit rng, letters + letters.lower_ascii(), 200)
-  tolerance = Tolerance { mismatches: each(0, 1 + rng.below(3)), exact_end: 0 }
-  finder = Finder.compile(tube, tolerance) else panic("the primers are small")
+  finder = finder_for(tube, each(0, 1 + rng.below(3)), exact_end: 0)
   upper = template.upper_ascii()
 
   var reported = List<(Int, Int)>(), expected = List<(Int, Int)>()
