@@ -2,7 +2,8 @@
 part proofs/circle
 
 import ./binding { Strand }
-import ./sites { Finder, Site, Sites }
+import ./finder { Finder }
+import ./sites { Site, Sites }
 import ./topology
 
 // Returns the sites of a circle, counting on past its origin: those that start in the first lap,

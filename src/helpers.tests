@@ -1,8 +1,9 @@
 // What the tests of single modules share. Those of the whole command share command.tests.
 import ./binding { MismatchLimit, Tolerance }
 import ./dna { Code }
+import ./finder { Finder }
 import ./panel { Panel }
-import ./sites { Finder, Site, Sites }
+import ./sites { Site, Sites }
 
 pub fn codes(letters: Str) -> List<Code> {
   letters.bytes.map(letter => Code.from_letter(letter) else panic("not a nucleotide code"))

@@ -5,12 +5,12 @@ import system
 import ./binding { LetterCount, MismatchLimit, Tolerance }
 import ./dna
 import ./fasta { Template }
+import ./finder { Finder }
 import ./invalid { Invalid }
 import ./panel { Panel }
 import ./predict { Predictor }
 import ./products { Window }
 import ./report
-import ./sites { Finder }
 import ./topology { Topology }
 
 // Predicts the PCR products that a set of primer pairs makes on the sequences in a FASTA file.

@@ -29,6 +29,15 @@ pub spec fn Needle.is_in(self, letters: [u8]) -> Bool {
     and upper_case(letters[@offset..@offset + @bases.size]) == @bases
 }
 
+// What the searcher reports: the needle with this index ends here.
+pub data Hit { end: Int, needle: Int }
+
+pub spec fn Hit.is_real(self, listed: [Needle], template: [u8]) -> Bool {
+  listed.get(@needle) is some(needle)
+    and needle.bases.size <= @end <= template.size
+    and upper_case(template[@end - needle.bases.size..@end]) == needle.bases
+}
+
 // Whether each site that the primer with this index could have on this strand holds one of its
 // needles.
 pub spec fn cover(

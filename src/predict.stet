@@ -4,10 +4,11 @@ part proofs/predict
 import ./binding { Tolerance }
 import ./circle
 import ./fasta { Template }
+import ./finder { Finder }
 import ./panel { Panel }
 import ./products { Mismatches, Product, Window, makes_product }
 import ./report
-import ./sites { Finder, Site, Sites }
+import ./sites { Site, Sites }
 import ./topology { Topology }
 import ./verdicts { Tally }
 

@@ -1,10 +1,5 @@
 // Why no site is false, and why none is missed if the searcher reports every needle.
-part of sites
-
-proof fn distinct_sites_count_once(sites: [Site]) {
-  require sites.all_distinct(site => site)
-  claim every site: Site { sites.count_of(site) == Int(sites.has(site)) }
-}
+part of finder
 
 proof fn matching_site_is_real(site: Site, index: Int, finder: Finder, template: [u8]) {
   require finder.tolerance.mismatches == 0
@@ -84,7 +79,7 @@ proof fn some_hit_points_to(
 ) {
   require site.is_real(strand, finder.panel, template, finder.tolerance)
   require not finder.short_primers.has(site.primer), finder.searched_well(template, hits)
-  claim any hit in hits { hit.points_to(site, strand, finder.needles) }
+  claim any hit in hits { points_to(hit, site, strand, finder.needles) }
 
   letters = template[site.start..site.end]
   prove needles.cover(
@@ -106,6 +101,6 @@ proof fn some_hit_points_to(
     prove template[hit.end - needle.bases.size..hit.end]
       == letters[needle.offset..needle.offset + needle.bases.size]
     prove hit.is_real(finder.needles, template)
-    prove hits.has(hit) and hit.points_to(site, strand, finder.needles)
+    prove hits.has(hit) and points_to(hit, site, strand, finder.needles)
   }
 }

@@ -1,0 +1,95 @@
+// Finds where primers bind, with one pass over a template for all of them and both strands.
+part collector, proofs/finder
+
+import extra/multi_search
+import ./binding { Strand, Tolerance }
+import ./dna { Code }
+import ./needles { Hit, Needle }
+import ./panel { Panel }
+import ./screen { Screen }
+import ./sites { Site, Sites }
+
+// `needles` is in the order of the searcher's. `short_primers` has the indexes of the primers that
+// have no needles, and so are tried at every place. If any needle is just a part of its primer,
+// `screens` has one for each primer on each strand.
+pub type Finder {
+  pub readonly panel: read Panel,
+  pub readonly tolerance: Tolerance,
+  pub readonly longest_primer: Size,
+  searcher: multi_search.Searcher,
+  needles: List<Needle>,
+  short_primers: List<Int>,
+  screens: List<[Screen; 2]>,
+}
+  claim needles.cover_primers(@needles, @panel, @panel.primers.size, @tolerance)
+  claim every needle in @needles { needle.belongs_to(@panel) }
+  claim every index, primer in @panel.primers {
+    if needles.is_too_short(primer.codes, @tolerance) { @short_primers.has(index) }
+  }
+  claim every primer in @panel.primers { primer.codes.size <= @longest_primer }
+  claim @screens.size <= @panel.primers.size
+  claim if @tolerance.mismatches > 0 or any needle in @needles { needle.is_part(@panel) } {
+    @screens.size == @panel.primers.size
+  }
+  claim every index, both in @screens {
+    binding.is_pattern(both[0].pattern, @panel.primers[index].codes, :forward)
+      and binding.is_pattern(both[1].pattern, @panel.primers[index].codes, :reverse)
+  }
+
+// Returns none if the panel has more letters than the searcher can hold, which is over 100 million.
+pub fn Finder.compile(panel: Panel, tolerance: Tolerance) -> Finder? {
+  claim if result is some(finder) { finder.panel == panel and finder.tolerance == tolerance }
+
+  listed = needles.of_panel(panel, tolerance)
+  searcher = try multi_search.compile(
+    listed.map(needle => needle.bases[..]),
+    :overlapping,
+    ignore_case: true,
+  )
+
+  var short_primers = List<Int>()
+  for index, primer in panel.primers {
+    if needles.is_too_short(primer.codes, tolerance) { short_primers.push(index) }
+  }
+
+  has_parts = tolerance.mismatches > 0 or listed.any(needle => needle.is_part(panel))
+  screens: List<[Screen; 2]> = if has_parts {
+    panel.primers.map(primer => [
+      Screen(Strand.forward.pattern(primer.codes)),
+      Screen(Strand.reverse.pattern(primer.codes)),
+    ])
+  } else {
+    []
+  }
+
+  longest_primer = panel.primers.map(primer => primer.codes.size).max() else 0
+  Finder { panel, tolerance, longest_primer, searcher, needles: listed, short_primers, screens }
+}
+
+// Whether the searcher reported each occurrence of each needle. extra/multi_search promises this,
+// but doesn't prove it for overlapping matches.
+pub spec fn Finder.searched_well(self, template: [u8], hits: [Hit]) -> Bool {
+  every hit: Hit {
+    if hit.is_real(@needles, template) { hits.has(hit) }
+  }
+}
+
+pub fn Finder.find(self, bases: [u8]) -> Sites {
+  // Each place where a primer binds is found once, on the right strand, and no other place is.
+  claim if @searched_well(bases, result.hits) { result.are_exact(@panel, bases, @tolerance) }
+
+  // Even if the searcher is wrong, no site is false or kept twice. Each hit is checked at run time.
+  claim every site: Site {
+    result.forward.count_of(site) <= 1 and result.reverse.count_of(site) <= 1
+  }
+
+  claim every site in result.forward { site.is_real(:forward, @panel, bases, @tolerance) }
+  claim every site in result.reverse { site.is_real(:reverse, @panel, bases, @tolerance) }
+
+  var collector = Collector { finder: self, template: bases }
+  @searcher.each_end(bases, (end, needle) => collector.add(Hit { end, needle }))
+  for primer in @short_primers { collector.try_everywhere(primer) }
+
+  proof every_site_is_kept(collector)
+  Sites(take collector.forward, take collector.reverse, collector.hits)
+}
