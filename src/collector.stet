@@ -48,33 +48,50 @@ spec fn Collector.has_tried(self, start: Int, primer: Int, strand: Strand) -> Bo
   }
 }
 
-simd fn Collector.add(edit self, hit: Hit) {
+fn Collector.add(edit self, hit: Hit) {
   claim @hits == old @hits + [hit]
 
   needle = @finder.needles[hit.needle]
   start = hit.end - needle.bases.size - needle.offset
-  if @finder.tolerance.mismatches > 0 or needle.is_part(@finder.panel) {
-    primer_screen = @finder.screens[needle.primer][Int(needle.strand)]
-    if not primer_screen.rules_out(@template, start, @finder.tolerance.mismatches) {
-      @try_place(start, needle.primer, needle.strand)
-    } else {
-      prove @has_tried(start, needle.primer, needle.strand) by {
-        no_site_is_screened_out(self, primer_screen.pattern, start, needle.primer, needle.strand)
-      }
-    }
-  } else if @template[start..hit.end].equals_no_case_ascii(needle.bases) {
-    proof matching_site_is_real(
-      Site { start, end: hit.end, primer: needle.primer },
-      hit.needle,
-      @finder,
-      @template,
-    )
-    @keep(Site { start, end: hit.end, primer: needle.primer }, needle.strand)
+  if needle.is_part {
+    @screen_and_try(start, needle.primer, needle.strand)
   } else {
-    panic("the searcher reported a needle that isn't there")
+    @keep_whole(start, hit.needle)
   }
 
   @hits = proof_only(@hits + [hit])
+}
+
+// A needle that's a whole primer only has to be there. `index` is the needle's.
+fn Collector.keep_whole(edit self, start: Int, index: Int) {
+  proved require 0 <= index < @finder.needles.size, not @finder.needles[index].is_part
+  claim @has_tried(start, @finder.needles[index].primer, @finder.needles[index].strand)
+  claim (old @forward).is_prefix_of(@forward), (old @reverse).is_prefix_of(@reverse)
+
+  needle = @finder.needles[index]
+  end = start + needle.bases.size
+  if not @template[start..end].equals_no_case_ascii(needle.bases) {
+    panic("the searcher reported a needle that isn't there")
+  }
+
+  site = Site { start, end, primer: needle.primer }
+  proof matching_site_is_real(site, index, @finder, @template)
+  @keep(site, needle.strand)
+}
+
+// Does what `try_place` does, but sooner where there's no site. Most of a part's hits are by
+// chance.
+simd fn Collector.screen_and_try(edit self, start: Int, primer: Int, strand: Strand) {
+  claim @has_tried(start, primer, strand)
+  claim (old @forward).is_prefix_of(@forward), (old @reverse).is_prefix_of(@reverse)
+
+  if @finder.screens is some(screens)
+      and screens[primer].on(strand).rules_out(@template, start, @finder.tolerance.mismatches) {
+    proof no_site_is_screened_out(self, screens[primer].on(strand).pattern, start, primer, strand)
+    return
+  }
+
+  @try_place(start, primer, strand)
 }
 
 // Keeps the site that starts here, if there is one. The place may be partly outside the template.

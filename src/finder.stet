@@ -6,12 +6,13 @@ import ./binding { Strand, Tolerance }
 import ./dna { Code }
 import ./needles { Hit, Needle }
 import ./panel { Panel }
-import ./screen { Screen }
+import ./screen { Screens }
 import ./sites { Site, Sites }
 
 // `needles` is in the order of the searcher's. `short_primers` has the indexes of the primers that
-// have no needles, and so are tried at every place. If any needle is just a part of its primer,
-// `screens` has one for each primer on each strand.
+// have no needles, and so are tried at every place. `screens` is in the order of the primers. Only
+// a part of a primer is screened, so it's none if no needle is one, which saves a large panel's
+// time.
 pub type Finder {
   pub readonly panel: read Panel,
   pub readonly tolerance: Tolerance,
@@ -19,7 +20,7 @@ pub type Finder {
   searcher: multi_search.Searcher,
   needles: List<Needle>,
   short_primers: List<Int>,
-  screens: List<[Screen; 2]>,
+  screens: List<Screens>?,
 }
   claim needles.cover_primers(@needles, @panel, @panel.primers.size, @tolerance)
   claim every needle in @needles { needle.belongs_to(@panel) }
@@ -27,13 +28,10 @@ pub type Finder {
     if needles.is_too_short(primer.codes, @tolerance) { @short_primers.has(index) }
   }
   claim every primer in @panel.primers { primer.codes.size <= @longest_primer }
-  claim @screens.size <= @panel.primers.size
-  claim if @tolerance.mismatches > 0 or any needle in @needles { needle.is_part(@panel) } {
-    @screens.size == @panel.primers.size
-  }
-  claim every index, both in @screens {
-    binding.is_pattern(both[0].pattern, @panel.primers[index].codes, :forward)
-      and binding.is_pattern(both[1].pattern, @panel.primers[index].codes, :reverse)
+  claim (@screens is not none) == any needle in @needles { needle.is_part }
+  claim if @screens is some(screens) {
+    screens.size == @panel.primers.size
+      and every index, primer in @panel.primers { screens[index].are_for(primer.codes) }
   }
 
 // Returns none if the panel has more letters than the searcher can hold, which is over 100 million.
@@ -52,14 +50,10 @@ pub fn Finder.compile(panel: Panel, tolerance: Tolerance) -> Finder? {
     if needles.is_too_short(primer.codes, tolerance) { short_primers.push(index) }
   }
 
-  has_parts = tolerance.mismatches > 0 or listed.any(needle => needle.is_part(panel))
-  screens: List<[Screen; 2]> = if has_parts {
-    panel.primers.map(primer => [
-      Screen(Strand.forward.pattern(primer.codes)),
-      Screen(Strand.reverse.pattern(primer.codes)),
-    ])
+  screens: List<Screens>? = if listed.any(needle => needle.is_part) {
+    panel.primers.map(primer => Screens(primer.codes))
   } else {
-    []
+    none
   }
 
   longest_primer = panel.primers.map(primer => primer.codes.size).max() else 0

@@ -4,23 +4,24 @@ import ./dna { Code }
 import ./panel { Panel }
 import ./pieces { Budget, Piece }
 
-// One of the sequences that a piece of a primer stands for. `bases` is in upper case, `primer` is
-// an index, and `offset` is how far into a site the piece starts.
-pub data Needle { bases: List<u8>, primer: Int, strand: Strand, offset: Size }
+// One of the sequences that a piece of a primer stands for.
+pub data Needle {
+  bases: List<u8>,  // in upper case
+  primer: Int,      // an index
+  strand: Strand,
+  offset: Size,   // how far into a site the piece starts
+  is_part: Bool,  // whether it's shorter than its primer, so that a match of it may not be a site
+}
 
-// Whether the needle fits within the primer, and binds it if it's as long.
+// Whether the needle fits within the primer, and binds it unless it's just a part.
 spec fn Needle.fits(self, codes: [Code]) -> Bool {
   @offset + @bases.size <= codes.size
-    and (@bases.size < codes.size or binds(codes, @strand, @bases))
+    and @is_part == (@bases.size < codes.size)
+    and (@is_part or binds(codes, @strand, @bases))
 }
 
 pub spec fn Needle.belongs_to(self, panel: Panel) -> Bool {
   panel.primers.get(@primer) is some(primer) and @fits(primer.codes)
-}
-
-// Whether the needle is shorter than its primer, so that a match of it may not be a site.
-pub fn Needle.is_part(self, panel: Panel) -> Bool {
-  panel.primers.get(@primer) is some(primer) and @bases.size < primer.codes.size
 }
 
 // Whether the needle is at its place among these letters.
@@ -164,6 +165,7 @@ spec fn Needle.spells(self, primer: Int, strand: Strand, pattern: [Code], piece:
   @primer == primer
     and @strand == strand
     and @offset == piece.start
+    and @is_part == (@bases.size < pattern.size)
     and piece.end <= pattern.size
     and dna.stands_for(pattern[piece.start..piece.end], @bases)
 }
@@ -176,8 +178,9 @@ fn of_piece(primer: Int, strand: Strand, pattern: [Code], piece: Piece) -> List<
 
   claim letters_in(result) == piece.cost(pattern)
 
+  is_part = piece.end - piece.start < pattern.size
   dna.expand(pattern[piece.start..piece.end])
-    .map(bases => Needle { bases, primer, strand, offset: piece.start })
+    .map(bases => Needle { bases, primer, strand, offset: piece.start, is_part })
 }
 
 // The letters under a piece that matches are one of the sequences that it stands for.
@@ -208,6 +211,7 @@ proof fn some_needle_is_in(
       primer,
       strand,
       offset: piece.start,
+      is_part: piece.end - piece.start < pattern.size,
     }
 
     prove every at in 0..needle.bases.size {

@@ -1,5 +1,6 @@
 // Rules out most places in a few vector instructions. A short piece of a primer matches by chance
 // all along a genome, and checking each such place a letter at a time would take most of a run.
+import ./binding { Strand, is_pattern }
 import ./dna { Code }
 
 const width = 32
@@ -46,3 +47,23 @@ proof fn bits_tell_matches(pattern: [Code], at: Int, letter: u8) {
       and ((code.bits & dna.base_bit(letter)) != 0) == code.bases.bytes.has(letter.upper_ascii())
   }
 }
+
+// One primer's screen for each strand, in the order of Strand's cases.
+pub type Screens { by_strand: [Screen; 2] }
+
+pub spec fn Screens.are_for(self, primer: [Code]) -> Bool {
+  is_pattern(@on(:forward).pattern, primer, :forward)
+    and is_pattern(@on(:reverse).pattern, primer, :reverse)
+}
+
+pub fn Screens.new(primer: [Code]) -> Screens {
+  claim result.are_for(primer)
+
+  Screens {
+    by_strand: [Screen(Strand.forward.pattern(primer)), Screen(Strand.reverse.pattern(primer))],
+  }
+}
+
+// `Int(strand)` is the case's position, and `new` proves that each screen is at its strand's. A
+// `match` would be an unpredictable branch, and made a search with three mismatches 40% slower.
+pub inline fn Screens.on(self, strand: Strand) -> read Screen { @by_strand[Int(strand)] }

@@ -2,10 +2,9 @@
 part of finder
 
 proof fn matching_site_is_real(site: Site, index: Int, finder: Finder, template: [u8]) {
-  require finder.tolerance.mismatches == 0
   require 0 <= index < finder.needles.size, site.end <= template.size
   require site.primer == finder.needles[index].primer
-  require not finder.needles[index].is_part(finder.panel)
+  require not finder.needles[index].is_part
   require template[site.start..site.end].equals_no_case_ascii(finder.needles[index].bases)
   claim site.is_real(finder.needles[index].strand, finder.panel, template, finder.tolerance)
 
@@ -13,7 +12,7 @@ proof fn matching_site_is_real(site: Site, index: Int, finder: Finder, template:
   needle = finder.needles[index]
   prove needle.belongs_to(finder.panel)
   binding.exact_sites_bind(
-    finder.tolerance,
+    finder.tolerance.exact(),
     finder.panel.primers[site.primer].codes,
     needle.strand,
     template[site.start..site.end],
