@@ -28,7 +28,9 @@ pub fn Strand.pattern(self, primer: [Code]) -> List<Code> {
   }
 }
 
-pub type MismatchLimit = Int where 0 <= it <= 3, "has to be from 0 to 3"
+pub const max_mismatches = 3
+
+pub type MismatchLimit = Int where 0 <= it <= max_mismatches, "has to be from 0 to 3"
 pub type LetterCount = Int where it >= 0, "has to be 0 or more"
 
 // How many of a primer's letters may mismatch, and how many at its 3' end have to match regardless.

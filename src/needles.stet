@@ -85,11 +85,18 @@ const spare_letters = 24_000_000
 // Few real primers stand for more than this, and a part of one that does is as quick to search for.
 const max_budget = 256
 
-// Shares out the spare letters, so a larger panel has a smaller budget.
+// Shares out the spare letters, so a larger panel has a smaller budget. A budget of 1 takes the
+// letters of the primers' two strands, and each one more may take as many again.
 fn budget_for(panel: Panel) -> Budget {
   letters = 2 * panel.primers.sum(primer => primer.codes.size)
   min(1 + spare_letters / max(letters, 1), max_budget)
 }
+
+// How many letters a primer's needles may have beyond their budget. Each piece has room for at
+// least one letter, but may keep an N. A strand has one more piece than there may be mismatches.
+const excess_per_piece = pieces.max_letter_cost - 1
+const excess_per_strand = (binding.max_mismatches + 1) * excess_per_piece
+const excess_per_primer = 2 * excess_per_strand
 
 spec fn letters_in(listed: [Needle]) -> Int { listed.sum(needle => needle.bases.size) }
 
@@ -97,6 +104,8 @@ pub fn of_panel(panel: Panel, tolerance: Tolerance) -> List<Needle> {
   claim cover_primers(result, panel, panel.primers.size, tolerance)
 
   // However ambiguous the primers are, there's little more to search for than their two strands.
+  // 24 is `excess_per_primer`, and 24 million, which is unrelated, is `spare_letters`. They're
+  // written out as README.md gives them, so that raising a constant can't loosen the claim.
   claim letters_in(result)
     <= 2 * panel.primers.sum(primer => primer.codes.size) + 24 * panel.primers.size + 24_000_000
 
@@ -112,7 +121,8 @@ pub fn of_panel(panel: Panel, tolerance: Tolerance) -> List<Needle> {
     invariant cover_primers(needles, panel, index, tolerance)
     invariant every needle in needles { needle.belongs_to(panel) }
     invariant letters_in(needles)
-      <= 2 * budget * panel.primers[..index].sum(each => each.codes.size) + 24 * index
+      <= 2 * budget * panel.primers[..index].sum(each => each.codes.size)
+        + excess_per_primer * index
 
     if is_too_short(primer.codes, tolerance) { continue }
     needles.append(of_primer(index, primer.codes, :forward, tolerance, budget))
@@ -132,16 +142,16 @@ fn of_primer(
   require not is_too_short(codes, tolerance)
   claim cover(result, primer, codes, strand, tolerance)
   claim every needle in result { needle.primer == primer and needle.fits(codes) }
-  claim letters_in(result) <= budget * codes.size + 12
+  claim letters_in(result) <= budget * codes.size + excess_per_strand
   claim before dna.expand(part) { dna.degeneracy(part) <= dna.degeneracy(codes) }
 
   pattern = strand.pattern(codes)
-  whole = pieces.cut(pattern, tolerance.mismatches + 1)
-  cut = whole.map(piece => piece.narrowed(pattern, strand, budget))
+  cut = pieces.cut(pattern, tolerance.mismatches + 1)
+  narrowed = cut.map(piece => piece.narrowed(pattern, strand, budget))
   var needles = List<Needle>()
-  for done, piece in cut {
+  for done, piece in narrowed {
     invariant letters_in(needles)
-      <= budget * (if done == 0 { 0 } else { whole[done - 1].end }) + 3 * done
+      <= budget * (if done == 0 { 0 } else { cut[done - 1].end }) + excess_per_piece * done
 
     proof dna.a_part_is_no_more_ambiguous(pattern, piece.start, piece.end)
     needles.append(of_piece(primer, strand, pattern, piece))
@@ -155,7 +165,7 @@ fn of_primer(
     }
   } by {
     binding.mismatches_are_differences(pattern, codes, strand, letters)
-    some_needle_is_in(needles, primer, strand, pattern, cut, letters)
+    some_needle_is_in(needles, primer, strand, pattern, narrowed, letters)
   }
 
   needles
@@ -189,21 +199,22 @@ proof fn some_needle_is_in(
   primer: Int,
   strand: Strand,
   pattern: [Code],
-  cut: [Piece],
+  narrowed: [Piece],
   letters: List<u8>,
 ) {
-  require letters.size == pattern.size, pieces.are_apart(cut, pattern.size)
-  require dna.differences(pattern, letters, 0, pattern.size) < cut.size
+  require letters.size == pattern.size, pieces.are_apart(narrowed, pattern.size)
+  require dna.differences(pattern, letters, 0, pattern.size) < narrowed.size
   require every needle: Needle {
-    listed.count_of(needle) == cut.count(piece => needle.spells(primer, strand, pattern, piece))
+    listed.count_of(needle)
+      == narrowed.count(piece => needle.spells(primer, strand, pattern, piece))
   }
 
   claim any needle in listed {
     needle.primer == primer and needle.strand == strand and needle.is_in(letters)
   }
 
-  pieces.some_piece_matches(cut, pattern, letters, pattern.size)
-  if cut.first_where(piece => dna.differences(pattern, letters, piece.start, piece.end) == 0)
+  pieces.some_piece_matches(narrowed, pattern, letters, pattern.size)
+  if narrowed.first_where(piece => dna.differences(pattern, letters, piece.start, piece.end) == 0)
       is some(piece) {
     dna.no_differences(pattern, letters, piece.start, piece.end)
     needle = Needle {

@@ -86,8 +86,12 @@ fn next_piece(codes: [Code], from: Int, share: Int) -> Piece {
   Piece { start, end }
 }
 
-// A piece's sequences may have this many times its own letters between them.
+// How many sequences a piece may stand for, and still be searched for whole.
 pub type Budget = Int where it >= 1
+
+// A piece always keeps one letter, even if there's no room for it. At worst that's an N, which
+// stands for four sequences of one letter each.
+pub const max_letter_cost = 4
 
 // The weight of 16 plain bases, which match by chance about once in a human genome.
 const ample_weight = 160
@@ -98,20 +102,27 @@ pub spec fn Piece.cost(self, codes: [Code]) -> Int {
   dna.degeneracy(part) * part.size
 }
 
-// Returns the whole piece if that's within the budget, and otherwise the part of it that narrows a
-// search most. Of those that are ample, it's the nearest to the primer's 3' end, since a whole
+// How many letters a budget's worth of the piece's sequences have. A part of the piece has to fit
+// in the same room, so a shorter one may stand for more sequences than the budget.
+fn Piece.room(self, budget: Budget) -> Int { budget * (@end - @start) }
+
+// Returns the whole piece if that's within the budget, and otherwise a part of it that narrows a
+// search well. Of those that are ample, it's the nearest to the primer's 3' end, since a whole
 // panel may share an adapter at the other.
 pub fn Piece.narrowed(self, pattern: [Code], strand: Strand, budget: Budget) -> Piece {
   require @end <= pattern.size
   claim @start <= result.start, result.end <= @end
-  claim result.cost(pattern) <= max(budget * (@end - @start), 4)
+  claim result.cost(pattern) <= max(budget * (@end - @start), max_letter_cost)
 
   if dna.expands_within(pattern[@start..@end], budget) { return self }
 
-  room = budget * (@end - @start)
+  room = @room(budget)
   var best = part_from(pattern[..@end], @start, room)
   for from in @start + 1..@end {
+    // A plain base narrows a search without adding a sequence, so it's not worth leaving out.
+    // Trying each start in a run of them would also read that run once for each of its letters.
     if pattern[from - 1].bases.size == 1 { continue }
+
     part = part_from(pattern[..@end], from, room)
     if part.rank(pattern, strand) > best.rank(pattern, strand) { best = part }
   }
@@ -128,12 +139,15 @@ fn Piece.rank(self, pattern: [Code], strand: Strand) -> (Int, Int) {
 // plain. It always has one letter, and Ns at either end are left out.
 fn part_from(codes: [Code], from: Int, room: Int) -> Piece {
   require 0 <= from < codes.size
-  claim from <= result.start, result.end <= codes.size, result.cost(codes) <= max(room, 4)
+  claim from <= result.start,
+    result.end <= codes.size,
+    result.cost(codes) <= max(room, max_letter_cost)
 
   start = skip_ns(codes, from)
   var part = Piece { start, end: start + 1 }, count = 1, total = 0
   for at in start..codes.size {
-    invariant count == dna.degeneracy(codes[start..at]), part.cost(codes) <= max(room, 4)
+    invariant count == dna.degeneracy(codes[start..at]),
+      part.cost(codes) <= max(room, max_letter_cost)
 
     code = codes[at]
     count *= code.bases.size
