@@ -46,7 +46,7 @@ pub fn pair_table(tally: Tally, tolerance: Tolerance) -> Text {
     flags = if labels.is_empty() { "ok" } else { labels.join(",") }
     var row: List<Text> = [
       pair.name,
-      "{counts.own()}",
+      "{counts.own}",
       "{counts.self_primed}",
       "{counts.cross}",
       flags,

@@ -3,15 +3,15 @@ import ./kinds { Source, is_cross, makes_alone }
 import ./panel { Pair, Panel, listed_once }
 import ./products { Product }
 
-// Has room for a Size for each of a pair's two primers.
-pub type Total = Int where 0 <= it <= 1 << 57
+pub type Count = Int where it >= 0
 
-// The products of each kind that one pair's primers take part in. `exact` is how many of the
-// paired and self-primed ones have no mismatch.
-pub data Counts { paired: Size, self_primed: Total, cross: Total, exact: Int }
-
-// How many products the pair would make by itself.
-pub fn Counts.own(self) -> Int { @paired + @self_primed }
+// The products that one pair's primers take part in.
+pub data Counts {
+  own: Count,          // those that the pair would make by itself
+  exact: Count,        // those of its own that have no mismatch
+  self_primed: Count,  // those of its own that have one primer at both ends
+  cross: Count,        // those that also take another pair's primer
+}
 
 pub table Flag | label: Str {
   no_product   | "no-product"
@@ -22,18 +22,17 @@ pub table Flag | label: Str {
 }
 
 pub fn Counts.flags(self) -> List<Flag> {
-  claim result.has(:no_product) == (@paired == 0 and @self_primed == 0)
-  claim result.has(:no_exact) == (@paired + @self_primed > 0 and @exact == 0)
-  claim result.has(:multiple) == (@paired + @self_primed >= 2)
+  claim result.has(:no_product) == (@own == 0), result.has(:multiple) == (@own >= 2)
+  claim result.has(:no_exact) == (@own > 0 and @exact == 0)
   claim result.has(:self_primed) == (@self_primed > 0), result.has(:cross) == (@cross > 0)
 
   // Nobody orders an unflagged pair and gets anything but the one exact product of its two primers.
-  claim result.is_empty() == (@paired == 1 and @self_primed == 0 and @cross == 0 and @exact != 0)
+  claim result.is_empty() == (@own == 1 and @self_primed == 0 and @cross == 0 and @exact != 0)
 
   var flags = List<Flag>()
-  if @own() == 0 { flags.push(:no_product) }
-  if @own() > 0 and @exact == 0 { flags.push(:no_exact) }
-  if @own() > 1 { flags.push(:multiple) }
+  if @own == 0 { flags.push(:no_product) }
+  if @own > 0 and @exact == 0 { flags.push(:no_exact) }
+  if @own > 1 { flags.push(:multiple) }
   if @self_primed > 0 { flags.push(:self_primed) }
   if @cross > 0 { flags.push(:cross) }
   flags
@@ -44,17 +43,29 @@ spec fn takes_part(pair: Pair, product: Product) -> Bool {
   pair.lists(product.left) or pair.lists(product.right)
 }
 
-// Whether these are the counts of `pair`, in a tube of `pairs` that has made `products`.
-spec fn Counts.are_for(self, pair: Pair, pairs: [Pair], products: [Product]) -> Bool {
-  @paired == products.count(product => makes_alone(pair, product) and product.left != product.right)
-    and @self_primed
-      == products.count(product => makes_alone(pair, product) and product.left == product.right)
-    and @cross == products.count(product => takes_part(pair, product) and is_cross(product, pairs))
+// Whether these are the counts of `pair`, for the products that the tally has been given.
+spec fn Counts.are_for(self, pair: Pair, tally: Tally) -> Bool {
+  @own == own_count(pair, tally.products)
+    and @exact == own_count(pair, tally.exact_products)
+    and @self_primed == self_primed_count(pair, tally.products)
+    and @cross == tally.products.count(
+      product => takes_part(pair, product) and is_cross(product, tally.panel.pairs)
+    )
+}
+
+// How many of the products the pair would make by itself.
+spec fn own_count(pair: Pair, products: [Product]) -> Int {
+  products.count(product => makes_alone(pair, product))
 }
 
 // How many of the products have the pair's two primers, one at each end.
 spec fn paired_count(pair: Pair, products: [Product]) -> Int {
   products.count(product => makes_alone(pair, product) and product.left != product.right)
+}
+
+// How many of the products have one of the pair's primers at both ends.
+spec fn self_primed_count(pair: Pair, products: [Product]) -> Int {
+  products.count(product => makes_alone(pair, product) and product.left == product.right)
 }
 
 // How many of the products have this primer at both ends.
@@ -69,34 +80,57 @@ spec fn cross_count(primer: Int, pairs: [Pair], products: [Product]) -> Int {
   )
 }
 
-// `products` is all that has been added, and `exact_products` is those with no mismatch. Self and
-// cross products are counted by primer, since any number of pairs may share one.
+// Counts the products that pairs would make by themselves. Self products are counted by primer,
+// since any number of pairs may share one.
+type OwnTally { paired_by_pair: List<Size>, self_by_primer: List<Size> }
+
+spec fn OwnTally.is_for(self, panel: Panel, products: [Product]) -> Bool {
+  @paired_by_pair.size == panel.pairs.size
+    and @self_by_primer.size == panel.primers.size
+    and (every index, count in @paired_by_pair {
+      count == paired_count(panel.pairs[index], products)
+    })
+    and every primer, count in @self_by_primer { count == self_count(primer, products) }
+}
+
+fn OwnTally.new(panel: Panel) -> OwnTally {
+  OwnTally { paired_by_pair: panel.pairs.map(_ => 0), self_by_primer: panel.primers.map(_ => 0) }
+}
+
+fn OwnTally.add(edit self, product: Product, source: Source) {
+  match source.kind {
+    :paired => count_each(edit @paired_by_pair, source.pairs)
+    :self_primed => @self_by_primer[product.left] += 1
+    :cross => {}
+  }
+}
+
+fn count_each(edit counts: List<Size>, indexes: [Int]) {
+  claim counts.size == old counts.size
+  claim every index, count in counts { count == (old counts)[index] + indexes.count_of(index) }
+
+  for index in indexes { counts[index] += 1 }
+}
+
+// `index` is the pair's.
+fn OwnTally.total(self, pair: Pair, index: Int) -> Count {
+  @paired_by_pair[index] + total_for(pair, @self_by_primer)
+}
+
+// `products` is all that has been added, and `exact_products` is those with no mismatch. Cross
+// products are counted by primer, as self products are.
 pub type Tally {
   pub readonly panel: read Panel,
-  paired_by_pair: List<Size>,
-  self_by_primer: List<Size>,
+  own: OwnTally,
+  exact: OwnTally,
   cross_by_primer: List<Size>,
-  exact_paired_by_pair: List<Size>,
-  exact_self_by_primer: List<Size>,
   pub readonly products: ProofOnly<List<Product>> = proof_only([]),
   pub readonly exact_products: ProofOnly<List<Product>> = proof_only([]),
 }
-  claim @paired_by_pair.size == @panel.pairs.size
-  claim @self_by_primer.size == @panel.primers.size, @cross_by_primer.size == @panel.primers.size
-  claim every index, count in @paired_by_pair {
-    count == paired_count(@panel.pairs[index], @products)
-  }
-  claim every primer, count in @self_by_primer { count == self_count(primer, @products) }
+  claim @own.is_for(@panel, @products), @exact.is_for(@panel, @exact_products)
+  claim @cross_by_primer.size == @panel.primers.size
   claim every primer, count in @cross_by_primer {
     count == cross_count(primer, @panel.pairs, @products)
-  }
-  claim @exact_paired_by_pair.size == @panel.pairs.size
-  claim @exact_self_by_primer.size == @panel.primers.size
-  claim every index, count in @exact_paired_by_pair {
-    count == paired_count(@panel.pairs[index], @exact_products)
-  }
-  claim every primer, count in @exact_self_by_primer {
-    count == self_count(primer, @exact_products)
   }
   claim every product in @exact_products { @products.has(product) }
 
@@ -105,11 +139,9 @@ pub fn Tally.new(panel: Panel) -> Tally {
 
   Tally {
     panel,
-    paired_by_pair: panel.pairs.map(_ => 0),
-    self_by_primer: panel.primers.map(_ => 0),
+    own: OwnTally(panel),
+    exact: OwnTally(panel),
     cross_by_primer: panel.primers.map(_ => 0),
-    exact_paired_by_pair: panel.pairs.map(_ => 0),
-    exact_self_by_primer: panel.primers.map(_ => 0),
   }
 }
 
@@ -120,19 +152,11 @@ pub fn Tally.add(edit self, product: Product, is_exact: Bool) -> Source {
   claim result.describes(product, @panel.pairs)
 
   source = kinds.source_of(product, @panel)
-  match source.kind {
-    :paired => {
-      count_each(edit @paired_by_pair, source.pairs)
-      if is_exact { count_each(edit @exact_paired_by_pair, source.pairs) }
-    }
-    :self_primed => {
-      @self_by_primer[product.left] += 1
-      if is_exact { @exact_self_by_primer[product.left] += 1 }
-    }
-    :cross => {
-      @cross_by_primer[product.left] += 1
-      @cross_by_primer[product.right] += 1
-    }
+  @own.add(product, source)
+  if is_exact { @exact.add(product, source) }
+  if source.kind is :cross {
+    @cross_by_primer[product.left] += 1
+    @cross_by_primer[product.right] += 1
   }
 
   prove every index in 0..@panel.pairs.size {
@@ -146,33 +170,26 @@ pub fn Tally.add(edit self, product: Product, is_exact: Bool) -> Source {
   source
 }
 
-fn count_each(edit counts: List<Size>, indexes: [Int]) {
-  claim counts.size == old counts.size
-  claim every index, count in counts { count == (old counts)[index] + indexes.count_of(index) }
-
-  for index in indexes { counts[index] += 1 }
-}
-
 // Returns the counts of the pair with this index.
 pub fn Tally.counts(self, index: Int) -> Counts {
   require 0 <= index < @panel.pairs.size
-  claim result.are_for(@panel.pairs[index], @panel.pairs, @products)
-  claim result.exact == @exact_products.count(product => makes_alone(@panel.pairs[index], product))
+  claim result.are_for(@panel.pairs[index], self)
 
   pair = @panel.pairs[index]
   proof primers_add_up(@products, @panel.pairs, index)
   proof primers_add_up(@exact_products, @panel.pairs, index)
+  proof own_products_split(@products, pair)
   proof own_products_split(@exact_products, pair)
   Counts {
-    paired: @paired_by_pair[index],
-    self_primed: total_for(pair, @self_by_primer),
+    own: @own.total(pair, index),
+    exact: @exact.total(pair, index),
+    self_primed: total_for(pair, @own.self_by_primer),
     cross: total_for(pair, @cross_by_primer),
-    exact: @exact_paired_by_pair[index] + total_for(pair, @exact_self_by_primer),
   }
 }
 
 // A pair may list the same primer twice, which counts once.
-fn total_for(pair: Pair, by_primer: [Size]) -> Total {
+fn total_for(pair: Pair, by_primer: [Size]) -> Count {
   by_primer[pair.forward] + if pair.reverse == pair.forward { 0 } else { by_primer[pair.reverse] }
 }
 
@@ -187,8 +204,7 @@ proof fn primers_add_up(products: [Product], pairs: [Pair], index: Int) {
     [pair.forward, pair.reverse]
   }
 
-  claim products.count(product => makes_alone(pair, product) and product.left == product.right)
-    == primers.sum(primer => self_count(primer, products))
+  claim self_primed_count(pair, products) == primers.sum(primer => self_count(primer, products))
   claim products.count(product => takes_part(pair, product) and is_cross(product, pairs))
     == primers.sum(primer => cross_count(primer, pairs, products))
 }
@@ -217,7 +233,6 @@ pub proof fn flags_describe_the_products(tally: Tally, index: Int) {
 }
 
 proof fn own_products_split(products: [Product], pair: Pair) {
-  claim products.count(product => makes_alone(pair, product))
-    == products.count(product => makes_alone(pair, product) and product.left != product.right)
-      + products.count(product => makes_alone(pair, product) and product.left == product.right)
+  claim own_count(pair, products)
+    == paired_count(pair, products) + self_primed_count(pair, products)
 }
