@@ -1,10 +1,10 @@
 // The text that the command prints.
-import unicode
+import unicode { Align }
 import ./binding { Tolerance }
 import ./kinds { Source }
-import ./panel { Panel }
+import ./panel { Pair, Panel }
 import ./products { Mismatches, Product }
-import ./verdicts { Tally }
+import ./verdicts { Counts, Tally }
 
 pub fn product_header(tolerance: Tolerance) -> Text {
   more = if tolerance.mismatches > 0 { "\tmismatches\tleft_positions\tright_positions" } else { "" }
@@ -36,30 +36,39 @@ fn position_list(positions: [Int]) -> Text {
   if positions.is_empty() { "-" } else { positions.map(position => "{position}").join(",") }
 }
 
+// The columns of the verdicts, in order.
+table Column  | heading: Str | alignment: Align {
+  pair        | "pair"       | :left
+  own         | "products"   | :right
+  exact       | "exact"      | :right
+  self_primed | "self"       | :right
+  cross       | "cross"      | :right
+  flags       | "flags"      | :left
+}
+
+fn Column.cell(self, pair: Pair, counts: Counts) -> Text {
+  match self {
+    :pair => pair.name
+    :own => "{counts.own}"
+    :exact => "{counts.exact}"
+    :self_primed => "{counts.self_primed}"
+    :cross => "{counts.cross}"
+    :flags => flag_list(counts)
+  }
+}
+
+fn flag_list(counts: Counts) -> Text {
+  labels = counts.flags().map(flag => flag.label)
+  if labels.is_empty() { "ok" } else { labels.join(",") }
+}
+
 pub fn pair_table(tally: Tally, tolerance: Tolerance) -> Text {
-  var rows: List<List<Text>> = [["pair", "products", "self", "cross", "flags"]]
-  has_exact = tolerance.mismatches > 0
-  if has_exact { rows[0].insert(2, "exact") }
+  columns = Column.all.filter(column => column is not :exact or tolerance.mismatches > 0)
+  var rows: List<List<Text>> = [columns.map(column => "{column.heading}")]
   for index, pair in tally.panel.pairs {
     counts = tally.counts(index)
-    labels = counts.flags().map(flag => flag.label)
-    flags = if labels.is_empty() { "ok" } else { labels.join(",") }
-    var row: List<Text> = [
-      pair.name,
-      "{counts.own}",
-      "{counts.self_primed}",
-      "{counts.cross}",
-      flags,
-    ]
-    if has_exact { row.insert(2, "{counts.exact}") }
-    rows.push(row)
+    rows.push(columns.map(column => column.cell(pair, counts)))
   }
 
-  unicode.format_table(rows, [
-    :left,
-    :right,
-    :right,
-    :right,
-    if has_exact { :right } else { :left },
-  ])
+  unicode.format_table(rows, columns.map(column => column.alignment))
 }
