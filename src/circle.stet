@@ -11,11 +11,7 @@ import ./topology
 // around the origin are copied or searched again.
 pub fn find_sites(finder: Finder, bases: [u8], reach: Size) -> Sites {
   // Each of those sites is found once, on the right strand, and no other place is.
-  claim if finder.searched_well(bases, finder.find(bases).hits)
-      and finder.searched_well(
-        topology.seam(bases, finder.longest_primer),
-        finder.find(topology.seam(bases, finder.longest_primer)).hits,
-      ) {
+  claim if finder.misses_no_hit(bases, :circular) {
     result.are_exact_up_to(bases.size, reach, finder.panel, bases + bases, finder.tolerance)
   }
 

@@ -8,6 +8,7 @@ import ./needles { Hit, Needle }
 import ./panel { Panel }
 import ./screen { Screens }
 import ./sites { Site, Sites }
+import ./topology { Topology }
 
 // `needles` is in the order of the searcher's. `short_primers` has the indexes of the primers that
 // have no needles, and so are tried at every place. `screens` is in the order of the primers. Only
@@ -66,6 +67,17 @@ pub spec fn Finder.searched_well(self, template: [u8], hits: [Hit]) -> Bool {
   every hit: Hit {
     if hit.is_real(@needles, template) { hits.has(hit) }
   }
+}
+
+// The same, for each search that a template takes: one of its bases, and on a circle, one of its
+// seam.
+pub spec fn Finder.misses_no_hit(self, bases: [u8], shape: Topology) -> Bool {
+  @misses_none_in(bases)
+    and (shape is :linear or @misses_none_in(topology.seam(bases, @longest_primer)))
+}
+
+spec fn Finder.misses_none_in(self, letters: [u8]) -> Bool {
+  @searched_well(letters, @find(letters).hits)
 }
 
 pub fn Finder.find(self, bases: [u8]) -> Sites {

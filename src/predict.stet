@@ -51,13 +51,7 @@ pub fn Predictor.add<E>(edit self, template: Template, print: fn([u8]) fails E) 
   }
 
   // Each product that it does make is counted once.
-  claim if succeeds
-      and @finder.searched_well(template.bases, @finder.find(template.bases).hits)
-      and (@shape is :linear
-        or @finder.searched_well(
-          topology.seam(template.bases, @finder.longest_primer),
-          @finder.find(topology.seam(template.bases, @finder.longest_primer)).hits,
-        )) {
+  claim if succeeds and @finder.misses_no_hit(template.bases, @shape) {
     every product: Product {
       @tally.products.count_of(product)
         == (old @tally.products).count_of(product)
