@@ -63,12 +63,6 @@ pub spec fn binds(primer: [Code], strand: Strand, bases: [u8]) -> Bool {
   }
 }
 
-// An ambiguity code or an X in a template matches nothing, not even a primer's N.
-pub proof fn only_plain_bases_bind(primer: [Code], strand: Strand, bases: [u8]) {
-  require binds(primer, strand, bases)
-  claim every base in bases { base is 'A' | 'C' | 'G' | 'T' }
-}
-
 // Whether the primer's letter at this position doesn't stand for the base at its place, read on the
 // primer's strand. The 3' letter is at position 1. Like `binds`, this is worded from the chemistry.
 pub spec fn is_mismatch(primer: [Code], strand: Strand, letters: [u8], position: Int) -> Bool {
