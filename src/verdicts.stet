@@ -159,6 +159,7 @@ pub fn Tally.add(edit self, product: Product, is_exact: Bool) -> Source {
     @cross_by_primer[product.right] += 1
   }
 
+  // Each pair that would make the product by itself is credited with it once.
   prove every index in 0..@panel.pairs.size {
     source.pairs.count_of(index) == Int(makes_alone(@panel.pairs[index], product))
   } by {
@@ -178,6 +179,8 @@ pub fn Tally.counts(self, index: Int) -> Counts {
   pair = @panel.pairs[index]
   proof primers_add_up(@products, @panel.pairs, index)
   proof primers_add_up(@exact_products, @panel.pairs, index)
+
+  // A pair's own products are its paired ones and its self-primed ones.
   proof own_products_split(@products, pair)
   proof own_products_split(@exact_products, pair)
   Counts {
