@@ -1,14 +1,44 @@
 # amplicons
 
-Predicts the PCR products that a set of primer pairs makes on the sequences in a FASTA file,
-including the unintended ones. Matches are exact, apart from letter case and the primers' ambiguity
-codes, unless you allow a few mismatches with `--mismatches`. That only counts letters: it doesn't
-predict melting temperature or yield.
+amplicons predicts the PCR products that a set of primer pairs makes on the sequences in a FASTA
+file, including the unintended ones, so that you can check primers before you order them. It only
+compares letters, and doesn't predict melting temperature or yield.
 
-These can hide a product with no warning, so that a pair is wrongly called ok:
+## A first run
+The file example/primers.txt lists three pairs:
+
+    # name  forward               reverse
+    m13     GTAAAACGACGGCCAGT     CAGGAAACAGCTATGAC
+    t7      TAATACGACTCACTATA     GCTAGTTATTGCTCAGC
+    16s     AGAGTTTGATCMTGGCTCAG  GGTTACCTTGTTACGACTT
+
+Build the program, and run those pairs on the three templates in example/templates.fa:
+
+    stet release -o out/amplicons
+    out/amplicons example/primers.txt example/templates.fa
+
+It prints a row for each product, and then a verdict on each pair:
+
+    template  start  end  length  kind  pair  left   right
+    clone1    7      110  103     pair  m13   m13.F  m13.R
+    clone2    2      63   61      pair  t7    t7.F   t7.R
+    clone2    2      88   86      self  t7    t7.F   t7.F
+    pair  products  self  cross  flags
+    m13          1     0      0  ok
+    t7           2     1      0  multiple-products,self-priming
+    16s          0     0      0  no-product
+
+So m13 makes just one product, of 103 bases. t7 makes two, and one of those has its forward primer
+at both ends. 16s makes none.
+
+## What can hide a product
+Matches are exact, apart from letter case and the primers' ambiguity codes, unless you allow a few
+mismatches with `--mismatches`. Each of these can hide a product with no warning, so that a pair is
+wrongly called ok:
 - **A site with too many mismatches isn't found.** By default one is too many, and you can allow up
   to three in each primer.
-- **Nor is one that mismatches at the primer's 3' end,** which by default is its last three letters.
+- **A site that mismatches at the primer's 3' end isn't found.** By default that end is the primer's
+  last three letters.
 - **A 5' tail counts as mismatches,** so a primer with a restriction site or an adapter that the
   template lacks isn't found. Leave the tail off, and add its length to the product's.
 - **A site has no gaps,** so one with an inserted or a missing base isn't found. Nor is one that
@@ -21,14 +51,18 @@ These can hide a product with no warning, so that a pair is wrongly called ok:
   default a site with an N or an R in it isn't found.
 - **A product outside the size window,** which by default ends at 5,000 bases, isn't counted.
 
-To build it and try it:
+## The input files
+The command is `amplicons [OPTIONS] PRIMERS FASTA`. Give `-` for the FASTA file to read standard
+input. In either file, a byte-order mark at the start of a line is ignored, so files can be joined
+with `cat` as long as each ends with a line break.
 
-    stet release -o out/amplicons
-    out/amplicons example/primers.txt example/templates.fa
-
+### The primer file
 The primer file has a line of `NAME FORWARD REVERSE` for each pair, with both primers written 5' to
-3'. A line that starts with `#` is a comment. Any other has one kind of separator, leaving aside the
-spaces and tabs at its ends:
+3'. A primer is made of IUPAC codes, in either case. U is read as T. Inosine (I) is refused, so
+write N for it.
+
+A line that starts with `#` is a comment. Any other line has one kind of separator, leaving aside
+the spaces and tabs at its ends:
 - If it has a comma, only commas separate, and each one ends a cell. The first three cells must be
   filled, and any after them must be empty. A line of empty cells alone, such as `,,,`, is skipped.
 - Otherwise, if it has a tab, only tabs separate. Empty fields are dropped, so columns can be lined
@@ -39,19 +73,21 @@ Spaces and tabs around a field are dropped, and one inside a name or a primer is
 commas, an empty cell can't always be seen: if a row with tabs has no reverse primer, and the note
 `NA` in the next column, that note is read as the primer. So save a spreadsheet with commas.
 
-In the FASTA file, a sequence goes on the lines below its header. A file that has headers but not
-one base, not even an N or an X, is a mistake. **An empty template is allowed if another has a
-base,** so there's no warning if only some of the sequences are on their headers' lines, and those
-aren't searched.
+### The FASTA file
+A sequence goes on the lines below its header. It's made of IUPAC codes and X, in either case, and U
+is read as T. Spaces, tabs and blank lines are skipped. Any other character, such as an alignment's
+`-`, is a mistake.
+
+A file that has headers but not one base, not even an N or an X, is a mistake too. **An empty
+template is allowed if another has a base,** so there's no warning if only some of the sequences are
+on their headers' lines, and those aren't searched.
 
 A line that starts with `;` is a comment. One that has a `>` in it is a mistake if it lies between
 two bases of one template, since a header may be lost in it. That happens if a file ends in a
 comment with no line break, and another is joined to it. If the first file's last template is empty,
 the comment is allowed, and the next template's rows get the empty one's name.
 
-Give `-` for the FASTA file to read standard input. In either file, a byte-order mark at the start
-of a line is ignored, so files can be joined with `cat` as long as each ends with a line break.
-
+## The options
 | Option | Default | Meaning |
 |-|-|-|
 | `--min-size N` | 1 | The shortest product to report |
@@ -63,36 +99,31 @@ of a line is ignored, so files can be joined with `cat` as long as each ends wit
 | `--full-names` | off | Name each template by its whole header, and not just the first word |
 
 ## The output
-The products go to standard output, separated by tabs:
+The products go to standard output, with tabs between the columns.
+- `template` is the first word of the header. With `--full-names` it's the whole header after the
+  `>`, with one space between words, so split the rows at tabs alone. Templates may have the same
+  name.
+- As in a BED file, `start` counts from 0 and `end` is just past the last base.
+- `kind` is `pair` for a pair's two primers, `self` for one primer at both ends, and `cross` for
+  primers from different pairs.
+- `left` and `right` are the primers at the two ends.
 
-    template  start  end  length  kind  pair  left   right
-    clone1    7      110  103     pair  m13   m13.F  m13.R
-    clone2    2      63   61      pair  t7    t7.F   t7.R
-    clone2    2      88   86      self  t7    t7.F   t7.F
-
-`template` is the first word of the header. With `--full-names` it's the whole header after the `>`,
-with one space between words, so split the rows at tabs alone. Templates may have the same name.
-
-As in a BED file, `start` counts from 0 and `end` is just past the last base. `left` and `right` are
-the primers at the two ends. The `kind` is `pair` for a pair's two primers, `self` for one primer at
-both ends, and `cross` for primers from different pairs.
-
-A verdict on each pair then goes to standard error:
-
-    pair  products  self  cross  flags
-    m13          1     0      0  ok
-    t7           2     1      0  multiple-products,self-priming
-    16s          0     0      0  no-product
-
-`products` counts what the pair would make by itself, including its `self` products. `cross` counts
-what its primers make with other pairs' primers in the same tube, which is flagged `cross-priming`.
-If those two primers are also listed as a pair, the product counts for that pair alone.
+The verdicts then go to standard error. A pair with no flags is called `ok`.
+- `products` counts what the pair would make by itself, including its `self` products. The pair is
+  flagged `no-product` if that's 0, and `multiple-products` if it's more than 1.
+- `self` counts its products that have one primer at both ends, which are flagged `self-priming`.
+- `cross` counts what its primers make with other pairs' primers, since all pairs share one tube.
+  Both pairs are flagged `cross-priming`. But if those two primers are also listed as a pair, the
+  product counts for that pair alone.
 
 The exit code is 0 whatever the flags, 1 for a mistake in an input file, 2 for a wrong option or a
 file that can't be read, and 3 if the products or the verdicts couldn't be written. If the reader of
 the products goes away, as with `| head`, it's 141.
 
 ## With mismatches
+The 16s pair doesn't quite match the template rrs. To find its product, allow two mismatches in each
+primer:
+
     out/amplicons --mismatches 2 example/primers.txt example/templates.fa
 
 With `--mismatches` above 0, each row has three more columns:
@@ -106,6 +137,8 @@ With `--mismatches` above 0, each row has three more columns:
 `mismatches` is the total for both ends. The positions say which letters of each primer mismatch,
 counting its 3' letter as 1. That's its last letter as you wrote it, whichever strand it binds.
 
+The verdicts have one more column too:
+
     pair  products  exact  self  cross  flags
     m13          1      1     0      0  ok
     t7           2      2     1      0  multiple-products,self-priming
@@ -116,6 +149,8 @@ pair's `products` have none, and a pair that has products but no exact one is fl
 `no-exact-product`.
 
 ## With a plasmid
+To find a product that crosses a plasmid's origin, give `--circular`:
+
     out/amplicons --circular example/primers.txt example/plasmid.fa
 
 This plasmid has 150 bases, and was cut between its M13 sites. Without the option, m13 is flagged
@@ -134,12 +169,47 @@ and flagged as any others are. Two sites make at most one product, which is neve
 circle, even if `--max-size` has room for another lap. Primers that face away from each other make
 the whole circle if their sites touch.
 
+## Speed and memory
+The program keeps one sequence in memory at a time. With no mismatches, 10,000 pairs on a billion
+random bases, in four sequences, took 4 seconds and 270 MB.
+
+Searching for ambiguous primers took less than 1 GB more than for plain ones, however many sequences
+they stood for. The primers in this table have 26 letters, with six Ns at random places, and were
+run on 5 million bases:
+
+| Pairs | Mismatches | Seconds | Memory |
+|-|-|-|-|
+| 1,000 | 0 | 1 | 330 MB |
+| 1,000 | 1 | 0.5 | 130 MB |
+| 10,000 | 1 | 4 | 200 MB |
+| 100,000 | 0 | 6 | 470 MB |
+
+The search library holds about 100 million letters of primers, whether they're plain or ambiguous,
+and a panel that it can't hold is refused. 2 million plain pairs of 25 letters took a minute and
+9.4 GB.
+
+`--circular` only searches again within a primer's length of the origin, whatever `--max-size` is.
+For 100 pairs on 250 million bases, it made no difference to the time or the memory.
+
+With mismatches, the time grows with the number of primers, and is longer for short or ambiguous
+ones. On 5 million bases, 10,000 pairs of 20 letters take under a second with one mismatch, about 5
+seconds with two, and 40 to 55 seconds with three. This table is for 100 pairs on 250 million random
+bases, with `--mismatches 3`:
+
+| Each primer | Seconds | Memory |
+|-|-|-|
+| 20 letters | 9 | 240 MB |
+| 18 letters | 23 | 240 MB |
+| 60 letters, with or without six Ns | 1 | 260 MB |
+| 26 letters with six Ns | 17 | 250 MB |
+| 20 letters with six Ns, which makes 28 million products by chance | 135 | 400 MB |
+
 ## What's proved, and what's tested
 The proofs start from a line of the primer file and a template's bases, and stop at the values that
 go into a row or a verdict. They don't rule out a crash, or running out of memory. A *site* is a
 place where a primer binds within the limits of `--mismatches` and `--exact-end`.
 
-Proved, for every input:
+These rules are proved for every input:
 - Taking the reverse complement of a sequence of codes twice gives back the original.
 - A pair's name and primers are each one whole field of its line. If it has commas, they're its
   first three cells, in order.
@@ -178,7 +248,7 @@ passing on what it reports. If it misses none, it's proved that:
 - Beginning a circle at another base gives the same products, with other starts and ends. Their
   rows may come in another order.
 
-Also only tested:
+These parts of the program are also only tested:
 - The table of what each code stands for, and which letter is which code.
 - Splitting the files into lines and templates, ignoring byte-order marks, and searching every
   template.
@@ -202,33 +272,3 @@ million bases, and time it with 100 pairs and three mismatches on 250 million. W
 they run it on all 3,486 cuts of a plasmid, and time it on 50 million bases. Other timed tests check
 that a primer that 40,000 pairs share doesn't slow a run down, and that a primer with 31 Ns, or
 1,000 pairs with six in every primer, take under 10 seconds.
-
-One sequence is in memory at a time. 10,000 pairs on a billion random bases, in four sequences, took
-4 seconds and 270 MB. Searching for ambiguous primers took less than 1 GB more than for plain ones,
-however many sequences they stood for. These have 26 letters, with six Ns at random places, and were
-run on 5 million bases:
-
-| Pairs | Mismatches | Seconds | Memory |
-|-|-|-|-|
-| 1,000 | 0 | 1 | 330 MB |
-| 1,000 | 1 | 0.5 | 130 MB |
-| 10,000 | 1 | 4 | 200 MB |
-| 100,000 | 0 | 6 | 470 MB |
-
-The search library holds about 100 million letters of primers, whether they're plain or ambiguous,
-and a panel that it can't hold is refused. 2 million plain pairs of 25 letters took a minute and
-9.4 GB.
-
-`--circular` only searches again within a primer's length of the origin, whatever `--max-size` is.
-For 100 pairs on 250 million bases, it made no difference to the time or the memory.
-
-With mismatches, the time grows with the number of primers, and is longer for short or ambiguous
-ones. These are for 100 pairs on 250 million random bases, with `--mismatches 3`:
-
-| Each primer | Seconds | Memory |
-|-|-|-|
-| 20 letters | 9 | 240 MB |
-| 18 letters | 23 | 240 MB |
-| 60 letters, with or without six Ns | 1 | 260 MB |
-| 26 letters with six Ns | 17 | 250 MB |
-| 20 letters with six Ns, which makes 28 million products by chance | 135 | 400 MB |
