@@ -29,61 +29,35 @@ None.
 14. Joining two FASTA files never makes a product across the join.
 
 ## Other rules
-- A product's two sites may touch, but not overlap: the forward site ends at or before the start of
-  the reverse site. On a circle, the reverse site also ends by the time that the forward site comes
-  round again.
-- No product is longer than its circle, even if `--max-size` has room for another lap and
-  `--min-size` hides the shorter product.
-- Back-to-back primers whose sites overlap make no product. If the sites only touch, the product is
-  the whole circle.
-- All pairs share one tube, so primers from different pairs make `cross` products. These are flagged
-  for both pairs, but don't count toward "no product" or "more than one".
+- A product's two sites may touch, but not overlap. On a circle, the reverse site also ends by the
+  time that the forward site comes round again. So no product is longer than its circle, even if
+  `--max-size` has room for another lap and `--min-size` hides the shorter product.
 - Products are counted for the whole file, and not for each template.
-- A product of two primers that are listed as a pair is that pair's alone. So listing p.F and q.R as
-  a pair r takes `cross-priming` off p and q.
-- By default, the size window is 1 to 5,000 bases inclusive, and the expansion limit is 4,096. That
-  limit is for each primer, with no total.
-- Very ambiguous primers get their answer in under 10 seconds and 1 GB, with no mismatches or with
-  one. That goes for one primer with 14 Ns, and for 1,000 pairs with six in each primer on 5 million
-  bases.
-- Templates are linear unless `--circular` is given, and then each is a circle of its own, whatever
-  its header says. A site or a product may cross its origin. `start` is always below the template's
-  size, and `end` goes on counting past it.
-- An ambiguity code or an X in a template takes up a position, and is always a mismatch, even
-  against a primer's N.
-- A site is as long as its primer, has no gaps, and can't hang over an end of a linear template.
-  This rule, the two above, the one lap of a circle and the limits on mismatches can each hide a
-  product, so README.md has to give them all near its top. It also has to say that counting letters
-  doesn't predict melting or yield.
-- A 5' tail counts as mismatches. README.md has to say near its top to leave it off, and to add its
-  length to the product's.
-- With `--exact-end 0`, a primer with no more letters than `--mismatches` binds at every place, even
-  in a run of Ns.
-- `--exact-end` is checked even with `--mismatches 0`, where it changes nothing. A number above
-  2^63 - 1 is a wrong option.
-- U is read as T, in primers and templates. Inosine (I) is refused: write N for it.
-- Any other character in a sequence, such as an alignment's `-`, is an error. Spaces, tabs, blank
-  lines and lines that start with `;` are skipped, but for a comment with a `>` between two bases of
-  one template. README.md has to give that rule.
-- The message for such a comment gives its line, or the first one's if there are several. If the
-  next line of sequence has a wrong character, that's reported instead.
-- Lines end with LF or CR LF. In either file, a CR within a line is an error, even in a comment.
-- Several byte-order marks in a row at the start of a line are all ignored. One that's anywhere
-  else, even after a space, is read as any other character is.
-- A form feed or an extra CR at either end of a FASTA line is ignored, as spaces are.
-- A template's name is the first word of its header. With `--full-names` it's the whole header after
-  the `>`, without the spaces and tabs at its ends, and with one space for each run of them inside.
-- A name has to be UTF-8 text with no control characters. With `--full-names` that goes for the
-  whole header, so a form feed is refused there unless it's at an end of the line.
-- Templates may have the same name, with or without `--full-names`. They may be empty, so long as
-  one in the file has a base. README.md has to give that limit.
-- Two pairs can't have the same name. A file with no pairs or no sequences is an error.
 - A primer sequence that's listed more than once is one primer, named after its first listing. Each
   of its products has one row, whose `pair` column lists every pair that makes it.
 - Two different primers that bind the same site make separate products.
 - Products are in the order of their templates, and then of their starts. Mismatches play no part in
   the order, so allowing more of them only adds rows between the others.
-- A pair's `exact` count includes its exact `self` products, as `products` does, and never a `cross`
-  product.
+- With `--exact-end 0`, a primer with no more letters than `--mismatches` binds at every place, even
+  in a run of Ns.
+- `--exact-end` is checked even with `--mismatches 0`, where it changes nothing. A number above
+  2^63 - 1 is a wrong option.
+- Two pairs can't have the same name. A file with no pairs or no sequences is an error.
+- A name has to be UTF-8 text with no control characters. With `--full-names` that goes for the
+  whole header, so a form feed is refused there unless it's at an end of the line.
+- Lines end with LF or CR LF. In either file, a CR within a line is an error, even in a comment.
+- A form feed or an extra CR at either end of a FASTA line is ignored, as spaces are.
+- Several byte-order marks in a row at the start of a line are all ignored. One that's anywhere
+  else, even after a space, is read as any other character is.
+- The message for a header that may be lost in a comment gives the comment's line, or the first
+  one's if there are several. If the next line of sequence has a wrong character, that's reported
+  instead.
 - If the FASTA file has a mistake, the rows for earlier templates stay printed, but no verdicts are.
   That includes the template just above a bad header.
+- Very ambiguous primers get their answer in under 10 seconds and 1 GB, with no mismatches or with
+  one. That goes for one primer with 14 Ns, and for 1,000 pairs with six in each primer on 5 million
+  bases.
+- README.md has to give near its top each thing that can hide a product: the limits on mismatches, a
+  5' tail and what to do about it, a gap, a linear template's ends and origin, a circle's one lap,
+  and an ambiguity code or an X in a template. It also has to say that counting letters doesn't
+  predict melting or yield, and give the rules for empty templates and for a comment with a `>`.
